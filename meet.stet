@@ -3,7 +3,12 @@
 
 pub module
 
+import ./sampler/model
 import ./sampler/proposal
 
+pub type Count = model.Count
+
+pub type Model = model.Model
+pub type ModelError = model.ModelError
 pub type Proposal = proposal.Proposal
 pub type ProposalError = proposal.ProposalError
