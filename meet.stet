@@ -3,11 +3,13 @@
 
 pub module
 
+import ./sampler/chains
 import ./sampler/model
 import ./sampler/proposal
 
 pub type Count = model.Count
 
+pub type Chains = chains.Chains
 pub type Model = model.Model
 pub type ModelError = model.ModelError
 pub type Proposal = proposal.Proposal

@@ -3,7 +3,7 @@
 
 import random { Rng }
 
-pub type Count = Int where it >= 1
+pub type Count = Size where it >= 1
 
 // To give one of these functions your data, write it as in `log_posterior(_, measurements)`.
 pub data Model {

@@ -1,0 +1,80 @@
+// A pair of chains, one of which lags the other.
+
+import random { Rng }
+import ./coupling
+import ./metropolis { Draw }
+import ./model { Count, Model, ModelError, State, draw_start }
+import ./proposal { Proposal, ProposalError, Scale }
+
+// After the chains meet there's only one state, so they can't part, and a step costs half as much.
+type Follower = apart(State) | met_at(Count)
+
+// The leader takes `lag` steps alone, and then both chains step together. So after `time` steps,
+// the follower has taken `time - lag`.
+pub type Chains {
+  model: read Model,
+  scale: Scale,
+  rng: Rng,
+  leader: State,
+  follower: Follower,
+  pub readonly lag: Count,
+  pub readonly time: Size,
+}
+
+// Draws the two starting points independently.
+pub fn Chains.new(model: Model, proposal: Proposal, lag: Count, take rng: Rng) -> Chains
+    fails ModelError | ProposalError {
+  claim if succeeds { result.time == 0 and result.meeting_time() is none }
+
+  scale = Scale(proposal, model.dimensions)
+  leader = draw_start(model, edit rng)
+  follower = draw_start(model, edit rng)
+  Chains { model, scale, rng, leader, follower: :apart(follower), lag, time: 0 }
+}
+
+pub fn Chains.leader_point(self) -> [F64] { @leader.point }
+
+pub fn Chains.follower_point(self) -> [F64] {
+  match @follower {
+    :apart(state) => state.point
+    :met_at(_) => @leader.point
+  }
+}
+
+// The first time, from `lag` on, when the chains were at the same point. It's none until then.
+pub fn Chains.meeting_time(self) -> Count? {
+  if @follower is :met_at(time) { time } else { none }
+}
+
+spec fn Chains.are_equal(self) -> Bool { identical(@leader_point(), @follower_point()) }
+
+pub fn Chains.step(edit self) fails ModelError {
+  claim if succeeds { @time == old @time + 1 }
+
+  // Once the chains have met, they stay exactly equal.
+  claim if (old self).meeting_time() is some(time) { @meeting_time() == time and @are_equal() }
+
+  // A meeting is noticed in the step where it happens.
+  claim if succeeds and (old self).meeting_time() is none {
+    if @time >= @lag and @are_equal() { @meeting_time() == @time } else { @meeting_time() is none }
+  }
+
+  draw = Draw(@model.dimensions, edit @rng)
+  if @time >= @lag and edit @follower is :apart(follower) {
+    coupling.step(@model, @scale, edit @leader, edit follower, draw)
+  } else {
+    metropolis.step(@model, @scale, edit @leader, draw)
+  }
+
+  @time += 1
+  if @time >= @lag and @follower is :apart(follower) and is_same(@leader.point, follower.point) {
+    @follower = :met_at(@time)
+  }
+}
+
+// Unlike ==, this tells 0 from -0, as the user's functions could.
+fn is_same(a: [F64], b: [F64]) -> Bool {
+  claim result == identical(a, b)
+
+  a.size == b.size and every i, x in a { x.bits() == b[i].bits() }
+}

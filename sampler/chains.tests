@@ -1,0 +1,65 @@
+import ../tests/helpers { exponential_from, has_mean, normal_from }
+
+type Lag = Int where 1 <= it <= 6
+
+fn scattered_start(edit rng: Rng) -> List<F64> { [4.0 + rng.normal(), rng.normal()] }
+fn scattered() -> Model { Model { ..normal_from([0.0, 0.0]), start: scattered_start } }
+
+test "the leader's path is that of an uncoupled chain with the same generator" (
+  seed: u32,
+  lag: Lag,
+) {
+  model = scattered()
+  var chains = Chains(model, :step_size(1.0), lag, random.new(seed))
+  var alone = copy chains.leader, rng = copy chains.rng
+  for _ in 0..100 {
+    chains.step()
+    metropolis.step(model, chains.scale, edit alone, Draw(2, edit rng))
+    expect chains.leader_point() == alone.point
+  }
+}
+
+test "the follower has the law that the leader had, lag steps earlier" {
+  model = scattered()
+  (lag, steps) = (3, each(0, 1, 5, 20))
+  var gaps = List<F64>(), square_gaps = List<F64>()
+  for index in 0..4000 {
+    var chains = Chains(model, :step_size(1.5), lag, random.stream(1, index))
+    for _ in 0..steps { chains.step() }
+    leader = chains.leader_point()[0]
+    for _ in 0..lag { chains.step() }
+    follower = chains.follower_point()[0]
+    gaps.push(leader - follower)
+    square_gaps.push(leader * leader - follower * follower)
+  }
+
+  expect has_mean(gaps, 0.0) and has_mean(square_gaps, 0.0)
+}
+
+test "chains meet, and then stay equal" (seed: u32, lag: Lag) {
+  model = scattered()
+  var chains = Chains(model, :step_size(1.5), lag, random.new(seed))
+  while chains.meeting_time() is none {
+    expect chains.leader_point() != chains.follower_point() and chains.time < 1000
+    chains.step()
+  }
+
+  met_at = chains.time
+  for _ in 0..50 {
+    expect chains.leader_point() == chains.follower_point() and chains.meeting_time() == met_at
+    chains.step()
+  }
+}
+
+test "chains with the same start don't meet before the lag is over" {
+  model = exponential_from(1.0)
+  var chains = Chains(model, :step_size(1e12), 3, random.new(1))  // Every proposal is rejected.
+  for _ in 0..3 {
+    expect chains.meeting_time() is none
+    chains.step()
+  }
+
+  expect chains.meeting_time() == 3
+}
+
+expect not is_same([0.0], [-0.0])
