@@ -3,6 +3,7 @@
 
 pub module
 
+import ./estimates/pair
 import ./sampler/chains
 import ./sampler/model
 import ./sampler/proposal
@@ -14,3 +15,6 @@ pub type Model = model.Model
 pub type ModelError = model.ModelError
 pub type Proposal = proposal.Proposal
 pub type ProposalError = proposal.ProposalError
+pub type Settings = pair.Settings
+pub type Pair = pair.Pair
+pub type Outcome = pair.Outcome

@@ -20,12 +20,15 @@ pub data Model {
   quantities: fn([F64]) -> List<F64> = coordinates,
 }
 
-// Each case has the point where it happened.
+// Each list is the point where it happened.
 pub type ModelError =
   | wrong_dimensions(List<F64>)
   | impossible_start(List<F64>)
   | point_not_finite(List<F64>)
   | bad_density(List<F64>)
+  | quantity_not_finite(List<F64>)
+  | uneven_quantities
+  | quantities_too_large
 
 ModelError is Shown {
   fn text(self) -> Text {
@@ -34,6 +37,9 @@ ModelError is Shown {
       :impossible_start(point) => "the density is zero at the start {point}"
       :point_not_finite(point) => "a chain tried the point {point}, which isn't finite"
       :bad_density(point) => "the log density is NaN or positive infinity at {point}"
+      :quantity_not_finite(point) => "a quantity isn't finite at {point}"
+      :uneven_quantities => "the model has more quantities at some points than at others"
+      :quantities_too_large => "a quantity's sum is too large for an F64"
     }
   }
 }
@@ -57,6 +63,13 @@ pub fn state_at(model: Model, take point: List<F64>) -> State fails ModelError {
   log_density = model.log_density(point)
   if log_density.is_nan() or log_density == F64.infinity() { fail :bad_density(point) }
   State { point, log_density }
+}
+
+pub fn quantities_at(model: Model, point: [F64], count: Size) -> List<F64> fails ModelError {
+  values = model.quantities(point)
+  if values.size != count { fail :uneven_quantities }
+  if not values.all(x => x.is_finite()) { fail :quantity_not_finite(point) }
+  values
 }
 
 fn coordinates(point: [F64]) -> List<F64> { point }

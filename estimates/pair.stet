@@ -1,0 +1,127 @@
+// Runs one pair of chains, and works out its bias-corrected estimate.
+//
+// Call the leader X and the follower Y, and say that h is a quantity and L the lag. Since X and Y
+// have the same law, the mean of
+//
+//     h(X[s]) + (h(X[s + L]) - h(Y[s])) + (h(X[s + 2L]) - h(Y[s + L])) + ...
+//
+// telescopes to the target's mean of h, and every term is zero once the chains have met. A pair's
+// estimate is the average of that sum over the sampled times s. See Jacob, O'Leary and Atchadé
+// (2020), "Unbiased Markov chain Monte Carlo methods with couplings".
+
+import random { Rng }
+import ../sampler/chains { Chains }
+import ../sampler/model { Count, Model, ModelError, quantities_at }
+import ../sampler/proposal { Proposal }
+
+// Any choice gives an unbiased estimate. A poor one gives a noisy one, or chains that are slow to
+// meet.
+pub data Settings {
+  proposal: Proposal,
+  lag: Count,      // How many steps the leader is ahead by.
+  warm_up: Size,   // How many steps the leader takes before its first sample.
+  samples: Count,  // How many of the leader's points in a row are averaged.
+}
+
+// An unmet pair's estimate lacks the rest of its correction, so it's still biased.
+pub type Outcome = met(time: Count, corrected: List<F64>) | unmet(truncated: List<F64>)
+
+// Each list has a number for each quantity. `uncorrected` is the plain average of the samples.
+pub data Pair { outcome: Outcome, uncorrected: List<F64> }
+
+// The least step limit that lets the leader get ahead and take all its samples.
+pub fn Settings.fewest_steps(self) -> Int { max(@lag, @last_sample()) }
+
+fn Settings.last_sample(self) -> Int { @warm_up + @samples - 1 }
+
+// How many steps the leader had taken when the chains met, including the lag.
+pub fn Pair.meeting_time(self) -> Count? {
+  if @outcome is :met(time, _) { time } else { none }
+}
+
+pub fn run_pair(model: Model, settings: Settings, step_limit: Count, take rng: Rng) -> Pair {
+  require step_limit >= settings.fewest_steps()
+
+  var chains = Chains(model, settings.proposal, settings.lag, rng)
+  follow(model, settings, step_limit, edit chains)
+}
+
+fn follow(model: Model, settings: Settings, step_limit: Count, edit chains: Chains) -> Pair {
+  require chains.time == 0
+
+  // A pair is reported as met just if its chains did meet, and is only given up at the limit.
+  claim if succeeds {
+    result.meeting_time() == chains.meeting_time() and chains.time <= step_limit
+  }
+
+  claim if succeeds and result.meeting_time() is none { chains.time == step_limit }
+
+  var totals = Totals(model.quantities(chains.leader_point()).size)
+  loop {
+    totals.add(model, settings, chains)
+    is_done = chains.meeting_time() is not none and chains.time >= settings.last_sample()
+    if is_done or chains.time == step_limit { break }
+    chains.step()
+  }
+
+  uncorrected = totals.samples.map(total => total / F64(settings.samples))
+  estimate = List.filled_by(uncorrected.size, i => {
+    uncorrected[i] + totals.corrections[i] / F64(settings.samples)
+  })
+
+  if not estimate.all(x => x.is_finite()) { fail ModelError.quantities_too_large }
+  outcome: Outcome = if chains.meeting_time() is some(time) {
+    :met(time, estimate)
+  } else {
+    :unmet(estimate)
+  }
+
+  Pair { outcome, uncorrected }
+}
+
+// Running sums for each quantity, so that no path has to be kept.
+type Totals { samples: List<F64>, corrections: List<F64> } where samples.size == corrections.size
+
+fn Totals.new(quantities: Size) -> Totals {
+  Totals { samples: List.filled(quantities, 0.0), corrections: List.filled(quantities, 0.0) }
+}
+
+fn Totals.add(edit self, model: Model, settings: Settings, chains: Chains) {
+  is_sampled = settings.warm_up <= chains.time <= settings.last_sample()
+  weight = if chains.meeting_time() is none { correction_weight(settings, chains.time) } else { 0 }
+  if not is_sampled and weight == 0 { return }
+
+  leader = quantities_at(model, chains.leader_point(), @samples.size)
+  if is_sampled {
+    for i, value in leader { @samples[i] += value }
+  }
+
+  if weight > 0 {
+    follower = quantities_at(model, chains.follower_point(), @samples.size)
+    for i, value in leader { @corrections[i] += F64(weight) * (value - follower[i]) }
+  }
+}
+
+// How many samples have the chains' difference at this time in their sum. They're the ones that
+// came a whole number of lags earlier.
+fn correction_weight(settings: Settings, time: Size) -> Int {
+  claim result == lags_earlier(time, settings.lag, settings.warm_up, settings.samples)
+
+  proof lags_earlier_by_division(time, settings.lag, settings.warm_up, settings.samples)
+  since_first = max(time - settings.warm_up, 0)
+  since_end = max(since_first - settings.samples, 0)
+  since_first / settings.lag - since_end / settings.lag
+}
+
+spec fn lags_earlier(time: Int, lag: Count, first: Int, samples: Size) -> Int {
+  if samples == 0 { return 0 }
+  last = first + samples - 1
+  lags_earlier(time, lag, first, samples - 1) + Int(last < time and (time - last) % lag == 0)
+}
+
+proof fn lags_earlier_by_division(time: Int, lag: Count, first: Int, samples: Size) {
+  claim lags_earlier(time, lag, first, samples)
+    == max(time - first, 0) / lag - max(time - first - samples, 0) / lag
+
+  if samples > 0 { lags_earlier_by_division(time, lag, first, samples - 1) }
+}

@@ -1,0 +1,77 @@
+import ../tests/helpers { exponential_from, has_mean, mean_of, normal_from }
+
+type Few = Int where 1 <= it <= 12
+
+fn short(lag: Count, warm_up: Size, samples: Count) -> Settings {
+  Settings { proposal: :step_size(2.0), lag, warm_up, samples }
+}
+
+fn corrected(pair: Pair) -> List<F64> {
+  :met(_, estimate) = pair.outcome else panic("the pair should have met")
+  estimate
+}
+
+// The estimate as the paper defines it, from both whole paths.
+fn plain_estimate(model: Model, settings: Settings, take rng: Rng) -> (F64, F64) {
+  lag = settings.lag
+  var chains = Chains(model, settings.proposal, lag, rng)
+  var xs = List<F64>(), ys = List<F64>()
+  for time in 0..300 {
+    xs.push(chains.leader_point()[0])
+    if time >= lag { ys.push(chains.follower_point()[0]) }
+    chains.step()
+  }
+
+  (first, end) = (settings.warm_up, settings.warm_up + settings.samples)
+  var sums = List<F64>()
+  for sample in first..end {
+    var sum = xs[sample]
+    for time in sample + lag..xs.size by lag { sum += xs[time] - ys[time - lag] }
+    sums.push(sum)
+  }
+
+  (mean_of(xs[first..end]), mean_of(sums))
+}
+
+test "the running sums agree with the definition" (seed: u32, lag: Few, first: Few, samples: Few) {
+  (model, settings) = (normal_from([12.0]), short(lag, first - 1, samples))
+  pair = run_pair(model, settings, 300, random.new(seed))
+  (average, estimate) = plain_estimate(model, settings, random.new(seed))
+  expect pair.uncorrected[0].is_near(average, 1e-10) and corrected(pair)[0].is_near(estimate, 1e-10)
+}
+
+fn moments(point: [F64]) -> List<F64> { [point[0], point[0] * point[0]] }
+
+test "the correction removes the bias of a bad start" {
+  model = Model { ..exponential_from(5.0), quantities: moments }
+  settings = each(short(1, 0, 1), short(3, 2, 7), short(20, 1, 4))
+  pairs = List.filled_by(8000, index => run_pair(model, settings, 1000, random.stream(1, index)))
+  expect mean_of(pairs.map(pair => pair.uncorrected[0])) > 2.5
+  expect has_mean(pairs.map(pair => corrected(pair)[0]), 1.0)
+  expect has_mean(pairs.map(pair => corrected(pair)[1]), 2.0)
+}
+
+test "a pair may meet on its last step, and is unmet with one step fewer" (seed: u32) {
+  (model, settings) = (normal_from([12.0]), short(2, 0, 2))
+  pair = run_pair(model, settings, 1000, random.new(seed))
+  time = pair.meeting_time() else panic("the pair should have met")
+  expect run_pair(model, settings, time, random.new(seed)) == pair
+  if time > 2 {
+    expect run_pair(model, settings, time - 1, random.new(seed)).outcome is :unmet(_)
+  }
+}
+
+fn constant(_point: [F64], value: F64) -> List<F64> { [value] }
+fn positives(point: [F64]) -> List<F64> { point.filter(x => x > 0.0) }
+
+fn run_with(take quantities: fn([F64]) -> List<F64>) -> Pair {
+  run_pair(Model { ..normal_from([1.0]), quantities }, short(1, 0, 100), 1000, random.new(1))
+}
+
+test "quantities that can't be averaged are an error" {
+  expect run_with(
+    constant(_, each(F64.nan(), F64.infinity()))
+  ) fails ModelError.quantity_not_finite(_)
+  expect run_with(constant(_, 1e308)) fails ModelError.quantities_too_large
+  expect run_with(positives) fails ModelError.uneven_quantities
+}
