@@ -3,6 +3,8 @@
 
 pub module
 
+import ./estimates/batch
+import ./estimates/estimate
 import ./estimates/pair
 import ./sampler/chains
 import ./sampler/model
@@ -18,3 +20,7 @@ pub type ProposalError = proposal.ProposalError
 pub type Settings = pair.Settings
 pub type Pair = pair.Pair
 pub type Outcome = pair.Outcome
+pub type Batch = batch.Batch
+pub type Means = batch.Means
+pub type Estimate = estimate.Estimate
+pub type StepLimitTooLow = batch.StepLimitTooLow

@@ -39,6 +39,13 @@ pub fn Pair.meeting_time(self) -> Count? {
   if @outcome is :met(time, _) { time } else { none }
 }
 
+// This isn't a method, so that the package's users have to look at whether a pair met.
+pub fn estimate_of(pair: Pair) -> List<F64> {
+  match pair.outcome {
+    :met(_, estimate) | :unmet(estimate) => estimate
+  }
+}
+
 pub fn run_pair(model: Model, settings: Settings, step_limit: Count, take rng: Rng) -> Pair {
   require step_limit >= settings.fewest_steps()
 

@@ -1,0 +1,81 @@
+// Many independent pairs, and their combined estimates.
+
+import parallel
+import random
+import ./estimate { Estimate, estimate_mean }
+import ./pair { Pair, Settings, estimate_of, run_pair }
+import ../sampler/model { Count, Model, ModelError }
+import ../sampler/proposal { ProposalError }
+
+// Callers can't change the pairs, since dropping the slow ones would bring the bias back.
+pub type Batch { pub readonly settings: Settings, pub readonly pairs: List<Pair> }
+  where not pairs.is_empty() and have_same_quantities(pairs)
+
+// An estimate of each quantity's mean. One unmet pair is enough to make them biased, by an amount
+// that their standard errors don't show.
+pub type Means = unbiased(List<Estimate>) | biased(estimates: List<Estimate>, unmet_pairs: Count)
+
+pub data StepLimitTooLow { fewest_steps: Int }
+
+StepLimitTooLow is Shown {
+  fn text(self) -> LogLine {
+    "these settings need a step limit of at least {@fewest_steps}"
+  }
+}
+
+// Runs the pairs on all cores. No leader takes more than `step_limit` steps.
+//
+// Pair i draws from `random.stream(seed, i)`. So the same seed gives the same pairs on any number
+// of cores, and a higher limit changes only those that were unmet.
+pub fn Batch.run(
+  model: Model,
+  settings: Settings,
+  seed: Int,
+  pairs: Count,
+  step_limit: Count,
+) -> Batch fails ModelError | ProposalError | StepLimitTooLow {
+  claim if succeeds { result.pairs.size == pairs }
+
+  fewest_steps = settings.fewest_steps()
+  if step_limit < fewest_steps { fail StepLimitTooLow { fewest_steps } }
+
+  finished = parallel.filled_by(pairs, index => {
+    run_pair(model, settings, step_limit, random.stream(seed, index))
+  })
+
+  if not have_same_quantities(finished) { fail ModelError.uneven_quantities }
+  Batch { settings, pairs: finished }
+}
+
+// Each pair's meeting time, or none if it's unmet.
+pub fn Batch.meeting_times(self) -> List<Count?> { @pairs.map(pair => pair.meeting_time()) }
+
+pub fn Batch.unmet_pairs(self) -> Size { @pairs.count(pair => pair.meeting_time() is none) }
+
+pub fn Batch.means(self) -> Means {
+  claim (result is :unbiased(_)) == every pair in @pairs { pair.outcome is :met(_, _) }
+  claim if result is :biased(_, unmet) { unmet == @pairs.count(pair => pair.outcome is :unmet(_)) }
+
+  estimates = column_means(@pairs.map(estimate_of))
+  if Count.of(@unmet_pairs()) is some(unmet) {
+    :biased(estimates, unmet)
+  } else {
+    :unbiased(estimates)
+  }
+}
+
+// What averaging the same runs would give without the correction, start-up bias included.
+pub fn Batch.uncorrected_means(self) -> List<Estimate> {
+  column_means(@pairs.map(pair => pair.uncorrected))
+}
+
+fn column_means(rows: [List<F64>]) -> List<Estimate> {
+  List.filled_by(rows[0].size, column => estimate_mean(rows.map(row => row[column])))
+}
+
+fn have_same_quantities(pairs: [Pair]) -> Bool {
+  pairs.all(pair => {
+    pair.uncorrected.size == pairs[0].uncorrected.size
+      and estimate_of(pair).size == pair.uncorrected.size
+  })
+}

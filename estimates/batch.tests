@@ -1,0 +1,70 @@
+import random { Rng }
+import ../tests/helpers { normal_from }
+
+fn short() -> Settings {
+  Settings { proposal: :step_size(2.0), lag: 20, warm_up: 5, samples: 20 }
+}
+
+test "the corrected means are right where the plain ones are confidently wrong" {
+  batch = Batch.run(normal_from([8.0, -8.0]), short(), seed: 1, pairs: 3000, step_limit: 1000)
+  :unbiased(means) = batch.means() else panic("every pair should have met")
+  expect means.size == 2
+  for estimate in means {
+    expect estimate.mean.abs() < 4.0 * estimate.standard_error < 0.3
+  }
+
+  for plain in batch.uncorrected_means() { expect plain.mean.abs() > 50.0 * plain.standard_error }
+}
+
+test "two standard errors cover the truth in about 95% of runs" {
+  var covered = 0
+  for seed in 0..300 {
+    batch = Batch.run(normal_from([3.0]), short(), seed, pairs: 40, step_limit: 1000)
+    :unbiased([estimate]) = batch.means() else panic("every pair should have met")
+    if estimate.mean.abs() < 2.0 * estimate.standard_error { covered += 1 }
+  }
+
+  expect 270 <= covered <= 297
+}
+
+test "one unmet pair makes the means biased, and a higher limit changes only that pair" {
+  model = normal_from([10.0])
+  full = Batch.run(model, short(), seed: 1, pairs: 50, step_limit: 1000)
+  slowest = full.meeting_times().filter_map(time => time).max() else panic("no pair met")
+  cut = Batch.run(model, short(), seed: 1, pairs: 50, step_limit: slowest - 1)
+  expect full.means() is :unbiased(_) and cut.means() is :biased(_, 1)
+  for index, pair in full.pairs {
+    if pair.meeting_time() == slowest {
+      expect cut.meeting_times()[index] is none and cut.pairs[index].uncorrected == pair.uncorrected
+    } else {
+      expect cut.pairs[index] == pair
+    }
+  }
+}
+
+test "an unmet pair still counts in the means" {
+  met = Pair { outcome: :met(20, [1.0]), uncorrected: [0.0] }
+  batch = Batch { settings: short(), pairs: [met, Pair { ..met, outcome: :unmet([5.0]) }] }
+  expect batch.means() == :biased([Estimate { mean: 3.0, standard_error: 2.0 }], 1)
+}
+
+test "the step limit has to leave room for the lag and the samples" {
+  model = normal_from([0.0])
+  expect Batch.run(model, short(), 1, 1, step_limit: 24) succeeds
+  expect Batch.run(model, short(), 1, 1, step_limit: 23) fails StepLimitTooLow { fewest_steps: 24 }
+
+  lagging = Settings { ..short(), lag: 30 }
+  expect Batch.run(model, lagging, 1, 1, step_limit: 29) fails StepLimitTooLow { fewest_steps: 30 }
+}
+
+fn either_side(edit rng: Rng) -> List<F64> {
+  [if rng.chance(0.5) { 1000.0 } else { -1000.0 }]
+}
+
+fn positives(point: [F64]) -> List<F64> { point.filter(x => x > 0.0) }
+
+test "every pair has to have the same number of quantities" {
+  model = Model { ..normal_from([0.0]), start: either_side, quantities: positives }
+  settings = Settings { ..short(), warm_up: 1, samples: 1 }
+  expect Batch.run(model, settings, 1, 20, step_limit: 20) fails ModelError.uneven_quantities
+}
