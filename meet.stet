@@ -6,6 +6,7 @@ pub module
 import ./estimates/batch
 import ./estimates/estimate
 import ./estimates/pair
+import ./estimates/warm_up
 import ./sampler/chains
 import ./sampler/model
 import ./sampler/proposal
@@ -24,3 +25,4 @@ pub type Batch = batch.Batch
 pub type Means = batch.Means
 pub type Estimate = estimate.Estimate
 pub type StepLimitTooLow = batch.StepLimitTooLow
+pub type WarmUpError = warm_up.WarmUpError

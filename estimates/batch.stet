@@ -4,6 +4,7 @@ import parallel
 import random
 import ./estimate { Estimate, estimate_mean }
 import ./pair { Pair, Settings, estimate_of, run_pair }
+import ./warm_up { WarmUpError }
 import ../sampler/model { Count, Model, ModelError }
 import ../sampler/proposal { ProposalError }
 
@@ -67,6 +68,31 @@ pub fn Batch.means(self) -> Means {
 // What averaging the same runs would give without the correction, start-up bias included.
 pub fn Batch.uncorrected_means(self) -> List<Estimate> {
   column_means(@pairs.map(pair => pair.uncorrected))
+}
+
+// Estimates an upper bound on the total variation distance between the target and an ordinary chain
+// that has taken this many steps. That's the most that any event's probability can be off by, so a
+// bound of 1 or more says nothing.
+pub fn Batch.warm_up_bound(self, steps: Size) -> Estimate fails WarmUpError {
+  claim succeeds == every pair in @pairs { pair.outcome is :met(_, _) }
+
+  warm_up.bound(@complete_meeting_times(), @settings.lag, steps)
+}
+
+// The fewest steps after which the estimated bound is within the tolerance.
+pub fn Batch.warm_up_needed(self, tolerance: F64) -> Size fails WarmUpError {
+  require tolerance > 0.0
+
+  claim if succeeds {
+    every pair in @pairs { pair.outcome is :met(_, _) }
+  }
+
+  warm_up.steps_needed(@complete_meeting_times(), @settings.lag, tolerance)
+}
+
+fn Batch.complete_meeting_times(self) -> List<Count> fails WarmUpError {
+  if Count.of(@unmet_pairs()) is some(unmet) { fail :unmet_pairs(unmet) }
+  @pairs.filter_map(pair => pair.meeting_time())
 }
 
 fn column_means(rows: [List<F64>]) -> List<Estimate> {

@@ -1,0 +1,50 @@
+// Estimates from meeting times how far an ordinary chain still is from its target.
+//
+// A chain's laws at two times that are a lag apart differ by at most the chance that a pair hasn't
+// met by the later one. Adding that up over every lag from now on bounds the total variation
+// distance to the target. See Biswas, Jacob and Vanetti (2019), "Estimating convergence of Markov
+// chains with L-lag couplings".
+
+import ./estimate { Estimate, estimate_mean }
+import ../sampler/model { Count }
+
+pub type WarmUpError =
+  | unmet_pairs(Count)  // An unmet pair might have taken any time at all, so there's no bound.
+  | too_few_pairs       // With n pairs, the bound drops from 1/n or more straight to 0.
+
+WarmUpError is Shown {
+  fn text(self) -> LogLine {
+    match self {
+      :unmet_pairs(count) => "there's no warm-up bound, since {count} of the pairs didn't meet"
+      :too_few_pairs => "a tolerance of 1/n needs at least n pairs"
+    }
+  }
+}
+
+pub fn bound(meeting_times: [Count], lag: Count, steps: Size) -> Estimate {
+  estimate_mean(meeting_times.map(time => F64(lags_still_apart(time, lag, steps))))
+}
+
+pub fn steps_needed(meeting_times: [Count], lag: Count, tolerance: F64) -> Size fails WarmUpError {
+  if tolerance < 1.0 / F64(meeting_times.size) { fail :too_few_pairs }
+
+  // The bound never rises, and is 0 by the last meeting, so a binary search finds the answer.
+  var low: Size = 0, high: Size = meeting_times.max() else panic("a batch has at least one pair")
+  while low < high {
+    middle = (low + high) / 2
+    if bound(meeting_times, lag, middle).mean <= tolerance {
+      high = middle
+    } else {
+      low = middle + 1
+    }
+  }
+
+  low
+}
+
+// At how many of the times steps + lag, steps + 2 * lag and so on a pair was still apart.
+fn lags_still_apart(meeting_time: Count, lag: Count, steps: Size) -> Size {
+  claim every lags: Count { (lags <= result) == (steps + lags * lag < meeting_time) }
+
+  max(meeting_time - 1 - steps, 0) / lag
+}
