@@ -26,3 +26,4 @@ pub type Means = batch.Means
 pub type Estimate = estimate.Estimate
 pub type StepLimitTooLow = batch.StepLimitTooLow
 pub type WarmUpError = warm_up.WarmUpError
+pub type MergeError = batch.MergeError

@@ -9,8 +9,13 @@ import ../sampler/model { Count, Model, ModelError }
 import ../sampler/proposal { ProposalError }
 
 // Callers can't change the pairs, since dropping the slow ones would bring the bias back.
-pub type Batch { pub readonly settings: Settings, pub readonly pairs: List<Pair> }
-  where not pairs.is_empty() and have_same_quantities(pairs)
+pub type Batch {
+  pub readonly model_name: Text,
+  pub readonly settings: Settings,
+  pub readonly seeds: List<Int>,
+  pub readonly pairs: List<Pair>,
+}
+  claim not @seeds.is_empty() and not @pairs.is_empty() and have_same_quantities(@pairs)
 
 // An estimate of each quantity's mean. One unmet pair is enough to make them biased, by an amount
 // that their standard errors don't show.
@@ -21,6 +26,18 @@ pub data StepLimitTooLow { fewest_steps: Int }
 StepLimitTooLow is Shown {
   fn text(self) -> LogLine {
     "these settings need a step limit of at least {@fewest_steps}"
+  }
+}
+
+pub type MergeError = different_models | different_settings | repeated_seed(Int)
+
+MergeError is Shown {
+  fn text(self) -> LogLine {
+    match self {
+      :different_models => "the batches are from different models"
+      :different_settings => "the batches have different settings"
+      :repeated_seed(seed) => "both batches used the seed {seed}, so pairs would be counted twice"
+    }
   }
 }
 
@@ -35,7 +52,7 @@ pub fn Batch.run(
   pairs: Count,
   step_limit: Count,
 ) -> Batch fails ModelError | ProposalError | StepLimitTooLow {
-  claim if succeeds { result.pairs.size == pairs }
+  claim if succeeds { result.pairs.size == pairs and result.seeds == [seed] }
 
   fewest_steps = settings.fewest_steps()
   if step_limit < fewest_steps { fail StepLimitTooLow { fewest_steps } }
@@ -45,7 +62,31 @@ pub fn Batch.run(
   })
 
   if not have_same_quantities(finished) { fail ModelError.uneven_quantities }
-  Batch { settings, pairs: finished }
+  Batch { model_name: model.name, settings, seeds: [seed], pairs: finished }
+}
+
+// Adds the pairs of a batch that was run with another seed. Its size and step limit may differ.
+pub fn Batch.merge(edit self, other: Batch) fails MergeError {
+  claim succeeds
+    == (old @model_name == other.model_name
+      and old @settings == other.settings
+      and (old self).quantity_count() == other.quantity_count()
+      and every seed in other.seeds { not (old @seeds).has(seed) })
+
+  claim if succeeds {
+    identical(@pairs, old @pairs + other.pairs) and @seeds == old @seeds + other.seeds
+  } else {
+    identical(self, old self)
+  }
+
+  if @model_name != other.model_name or @quantity_count() != other.quantity_count() {
+    fail :different_models
+  }
+
+  if @settings != other.settings { fail :different_settings }
+  if other.seeds.first_where(seed => @seeds.has(seed)) is some(seed) { fail :repeated_seed(seed) }
+  @seeds.extend(other.seeds)
+  @pairs.extend(other.pairs)
 }
 
 // Each pair's meeting time, or none if it's unmet.
@@ -94,6 +135,8 @@ fn Batch.complete_meeting_times(self) -> List<Count> fails WarmUpError {
   if Count.of(@unmet_pairs()) is some(unmet) { fail :unmet_pairs(unmet) }
   @pairs.filter_map(pair => pair.meeting_time())
 }
+
+fn Batch.quantity_count(self) -> Size { @pairs[0].uncorrected.size }
 
 fn column_means(rows: [List<F64>]) -> List<Estimate> {
   List.filled_by(rows[0].size, column => estimate_mean(rows.map(row => row[column])))

@@ -44,7 +44,13 @@ test "one unmet pair makes the means biased, and a higher limit changes only tha
 
 test "an unmet pair still counts in the means" {
   met = Pair { outcome: :met(20, [1.0]), uncorrected: [0.0] }
-  batch = Batch { settings: short(), pairs: [met, Pair { ..met, outcome: :unmet([5.0]) }] }
+  batch = Batch {
+    model_name: "by hand",
+    settings: short(),
+    seeds: [1],
+    pairs: [met, Pair { ..met, outcome: :unmet([5.0]) }],
+  }
+
   expect batch.means() == :biased([Estimate { mean: 3.0, standard_error: 2.0 }], 1)
 }
 
@@ -67,4 +73,41 @@ test "every pair has to have the same number of quantities" {
   model = Model { ..normal_from([0.0]), start: either_side, quantities: positives }
   settings = Settings { ..short(), warm_up: 1, samples: 1 }
   expect Batch.run(model, settings, 1, 20, step_limit: 20) fails ModelError.uneven_quantities
+}
+
+fn small_batch(seed: Int, step_limit: Count = 1000) -> Batch {
+  Batch.run(normal_from([10.0]), short(), seed, pairs: 30, step_limit: step_limit)
+}
+
+test "batches with neighboring seeds share no pairs, and merge to the same means in any order" {
+  var forward = small_batch(1), backward = small_batch(3)
+  for seed in [2, 3] { forward.merge(small_batch(seed)) }
+  for seed in [2, 1] { backward.merge(small_batch(seed)) }
+  expect Set.of(forward.pairs.map(pair => pair.uncorrected[0].bits())).size == 90
+  expect forward.means() == backward.means()
+  expect forward.warm_up_bound(10) == backward.warm_up_bound(10)
+}
+
+test "a batch isn't counted twice, even by way of another" {
+  var first = small_batch(1), second = small_batch(2)
+  first.merge(small_batch(3))
+  second.merge(small_batch(3))
+  expect first.merge(second) fails :repeated_seed(3)
+  expect first.pairs.size == 60
+}
+
+test "merging in an unmet pair loses the claim to be unbiased" {
+  var batch = small_batch(1)
+  expect batch.means() is :unbiased(_)
+  batch.merge(small_batch(2, step_limit: 40))
+  expect batch.means() is :biased(_, _)
+}
+
+test "batches from different experiments aren't merged" {
+  var batch = small_batch(1)
+  model = each(normal_from([3.0]), Model { ..normal_from([1.0, 1.0]), name: batch.model_name })
+  expect batch.merge(Batch.run(model, short(), 2, 1, 1000)) fails :different_models
+
+  lagging = Batch.run(normal_from([10.0]), Settings { ..short(), lag: 21 }, 2, 1, 1000)
+  expect batch.merge(lagging) fails :different_settings
 }

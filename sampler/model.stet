@@ -7,6 +7,9 @@ pub type Count = Size where it >= 1
 
 // To give one of these functions your data, write it as in `log_posterior(_, measurements)`.
 pub data Model {
+  // Only batches with the same name are merged, so change it when the functions or the data change.
+  name: Text,
+
   dimensions: Count,
 
   // The log of the target's density, plus any constant. Where the density is zero, it returns

@@ -14,12 +14,22 @@ pub fn start_at(edit _rng: Rng, point: [F64]) -> List<F64> { point }
 
 // A standard normal target, whose chains all start at one point.
 pub fn normal_from(point: [F64]) -> Model {
-  Model { dimensions: point.size, log_density: normal_log_density, start: start_at(_, point) }
+  Model {
+    name: "normal from {point}",
+    dimensions: point.size,
+    log_density: normal_log_density,
+    start: start_at(_, point),
+  }
 }
 
 // An exponential target with a mean of 1, whose chains all start at x.
 pub fn exponential_from(x: F64) -> Model {
-  Model { dimensions: 1, log_density: exponential_log_density, start: start_at(_, [x]) }
+  Model {
+    name: "exponential from {x}",
+    dimensions: 1,
+    log_density: exponential_log_density,
+    start: start_at(_, [x]),
+  }
 }
 
 pub fn mean_of(values: [F64]) -> F64 { math.sum(values) / F64(values.size) }
