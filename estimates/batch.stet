@@ -1,5 +1,6 @@
 // Many independent pairs, and their combined estimates.
 
+import json { Json }
 import parallel
 import random
 import ./estimate { Estimate, estimate_mean }
@@ -16,6 +17,9 @@ pub type Batch {
   pub readonly pairs: List<Pair>,
 }
   claim not @seeds.is_empty() and not @pairs.is_empty() and have_same_quantities(@pairs)
+
+// This is how a batch gets to another machine. Every number reads back exactly.
+pub Batch is Json
 
 // An estimate of each quantity's mean. One unmet pair is enough to make them biased, by an amount
 // that their standard errors don't show.

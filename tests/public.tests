@@ -1,0 +1,66 @@
+// These tests see only what the package's users do.
+
+import json
+import meet { Batch, Chains, Model, ModelError, Proposal, ProposalError, Settings }
+import random
+import ./helpers { normal_from }
+
+fn settings_with(take proposal: Proposal) -> Settings {
+  Settings { proposal, lag: 10, warm_up: 10, samples: 20 }
+}
+
+test "a batch reads back from JSON exactly, whether or not its pairs met" (seed: Int) {
+  proposal = each(
+    Proposal.step_size(1.0 / 3.0),
+    :step_sizes([0.7, 2.0]),
+    :covariance([[2.0, 0.1], [0.1, 1.0]]),
+  )
+
+  batch =
+    Batch.run(normal_from([4.0, 0.0]), settings_with(proposal), seed, pairs: 5, step_limit: 30)
+  copied = json.decode<Batch>(json.encode(batch))
+  expect copied.pairs == batch.pairs and copied.settings == batch.settings
+  expect copied.seeds == [seed] and copied.model_name == batch.model_name
+}
+
+const header = `"model_name":"m","settings":{"proposal":{"step_size":1},"lag":2,"warm_up":0,"samples":1},"seeds":[7]`
+const met = `{"outcome":{"met":[5,[1.5]]},"uncorrected":[2]}`
+const unmet = `{"outcome":{"unmet":[0.5]},"uncorrected":[2]}`
+
+fn saved_batch(pairs: Str) -> Batch { json.decode<Batch>("\{{header},\"pairs\":[{pairs}]}") }
+
+test "a saved batch keeps its meaning" {
+  expect saved_batch(met).means() is :unbiased(_)
+  expect saved_batch("{met},{unmet}").means() is :biased(_, 1)
+  expect saved_batch("{met},{unmet}").meeting_times() == [5, none]
+}
+
+test "a saved batch that makes no sense is refused" {
+  pairs =
+    each("", met.replace("[1.5]", "[]"), met.replace("[5,", "[0,"), met.replace("1.5", "1e999"))
+  expect saved_batch(pairs) fails json.Error { .. }
+}
+
+test "a batch's pair can be replayed step by step" {
+  (model, settings) = (normal_from([4.0]), settings_with(:step_size(1.0)))
+  batch = Batch.run(model, settings, seed: 7, pairs: 5, step_limit: 1000)
+  for index, pair in batch.pairs {
+    var chains = Chains(model, settings.proposal, settings.lag, random.stream(7, index))
+    for _ in 0..1000 { chains.step() }
+    expect chains.meeting_time() == pair.meeting_time()
+  }
+}
+
+fn forgets_its_edge(point: [F64]) -> F64 { point[0].ln() - point[0] }
+
+test "a mistake in the model or the proposal fails the whole run" {
+  model = Model { ..normal_from([1.0]), log_density: forgets_its_edge }
+  expect Batch.run(model, settings_with(:step_size(3.0)), 1, 5, 100) fails ModelError.bad_density(_)
+  expect Batch.run(
+    model,
+    settings_with(:step_size(0.0)),
+    1,
+    5,
+    100,
+  ) fails ProposalError.bad_step_size
+}
