@@ -17,6 +17,7 @@ pub type Chains {
   rng: Rng,
   leader: State,
   follower: Follower,
+  follower_start: List<F64>,
   pub readonly lag: Count,
   pub readonly time: Size,
 }
@@ -29,7 +30,16 @@ pub fn Chains.new(model: Model, proposal: Proposal, lag: Count, take rng: Rng) -
   scale = Scale(proposal, model.dimensions)
   leader = draw_start(model, edit rng)
   follower = draw_start(model, edit rng)
-  Chains { model, scale, rng, leader, follower: :apart(follower), lag, time: 0 }
+  Chains {
+    model,
+    scale,
+    rng,
+    leader,
+    follower: :apart(follower),
+    follower_start: follower.point,
+    lag,
+    time: 0,
+  }
 }
 
 pub fn Chains.leader_point(self) -> [F64] { @leader.point }
@@ -41,7 +51,8 @@ pub fn Chains.follower_point(self) -> [F64] {
   }
 }
 
-// The first time, from `lag` on, when the chains were at the same point. It's none until then.
+// The first time when the chains were at the same point, or none until then. The follower's start
+// doesn't count, or two chains that were stuck at one start would seem to need no warm-up.
 pub fn Chains.meeting_time(self) -> Count? {
   if @follower is :met_at(time) { time } else { none }
 }
@@ -51,12 +62,21 @@ spec fn Chains.are_equal(self) -> Bool { identical(@leader_point(), @follower_po
 pub fn Chains.step(edit self) fails ModelError {
   claim if succeeds { @time == old @time + 1 }
 
+  // The follower waits for the leader to get ahead.
+  claim if old @time < @lag and (old self).meeting_time() is none {
+    identical(@follower_point(), (old self).follower_point())
+  }
+
   // Once the chains have met, they stay exactly equal.
   claim if (old self).meeting_time() is some(time) { @meeting_time() == time and @are_equal() }
 
-  // A meeting is noticed in the step where it happens.
+  // A meeting is noticed in the step where it happens, and chains that are stuck haven't met.
   claim if succeeds and (old self).meeting_time() is none {
-    if @time >= @lag and @are_equal() { @meeting_time() == @time } else { @meeting_time() is none }
+    if @are_equal() and not identical(@follower_point(), @follower_start) {
+      @meeting_time() == @time
+    } else {
+      @meeting_time() is none
+    }
   }
 
   draw = Draw(@model.dimensions, edit @rng)
@@ -67,7 +87,9 @@ pub fn Chains.step(edit self) fails ModelError {
   }
 
   @time += 1
-  if @time >= @lag and @follower is :apart(follower) and is_same(@leader.point, follower.point) {
+  if @follower is :apart(follower)
+      and is_same(follower.point, @leader.point)
+      and not is_same(follower.point, @follower_start) {
     @follower = :met_at(@time)
   }
 }

@@ -51,15 +51,24 @@ test "chains meet, and then stay equal" (seed: u32, lag: Lag) {
   }
 }
 
-test "chains with the same start don't meet before the lag is over" {
+test "chains that are stuck at the same start haven't met" {
   model = exponential_from(1.0)
-  var chains = Chains(model, :step_size(1e12), 3, random.new(1))  // Every proposal is rejected.
-  for _ in 0..3 {
-    expect chains.meeting_time() is none
+  size = each(1e12, 1e-30)  // Every proposal is rejected, or is lost in rounding.
+  var chains = Chains(model, :step_size(size), 3, random.new(1))
+  for _ in 0..20 {
     chains.step()
+    expect chains.leader_point() == chains.follower_point() and chains.meeting_time() is none
   }
+}
 
-  expect chains.meeting_time() == 3
+test "chains that are still at the same start after the lag leave it together" (seed: u32) {
+  model = exponential_from(1.0)
+  var chains = Chains(model, :step_size(20.0), 1, random.new(seed))
+  chains.step()
+  if chains.leader_point() != [1.0] { return }
+
+  while chains.leader_point() == [1.0] { chains.step() }
+  expect chains.meeting_time() == chains.time
 }
 
 expect not is_same([0.0], [-0.0])

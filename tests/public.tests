@@ -64,3 +64,9 @@ test "a mistake in the model or the proposal fails the whole run" {
     100,
   ) fails ProposalError.bad_step_size
 }
+
+test "a sampler that never moves isn't called unbiased or warmed up" {
+  batch = Batch.run(normal_from([3.0]), settings_with(:step_size(1e9)), 1, 100, step_limit: 100)
+  expect batch.means() is :biased(_, 100)
+  expect batch.warm_up_needed(0.01) fails :unmet_pairs(100)
+}
