@@ -12,3 +12,15 @@
 5. A pair that reaches the step limit is reported as unmet, and no result that includes it is called unbiased.
 6. When I combine work from several machines, no pair is lost or counted twice.
 7. The warm-up bound doesn't understate the error that's left, apart from sampling noise.
+
+## Other rules
+- The step limit counts the leader's steps, including the lag. A pair that meets on the last step that's allowed has met.
+- A step limit that leaves no room for the lag or the samples is refused before anything runs.
+- Two chains that are both still at the follower's starting point haven't met. So a sampler that never moves ends as unmet, and not as a perfect one.
+- An unmet pair stays in the biased means, with as much of its correction as it had reached.
+- A bad answer from the model fails the whole batch, and no pair is skipped. That's a NaN, a log density of positive infinity, a point or a quantity that isn't finite, a list of the wrong size, or a start where the density is zero.
+- A lag, a number of samples, pairs or dimensions, or a step limit below 1 is the caller's mistake, and panics. So does a negative number of steps, or a tolerance that isn't positive.
+- One pair's standard error is infinite.
+- The warm-up bound isn't capped at 1.
+- A covariance matrix may be asymmetric by up to 1e-6 in a correlation, and its lower triangle is used.
+- The order of merges doesn't change a mean or a bound, even in its last digit.
