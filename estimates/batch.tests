@@ -1,5 +1,6 @@
 import random { Rng }
-import ../tests/helpers { normal_from }
+import ../sampler/proposal { Proposal }
+import ../tests/helpers { chained_covariance, normal_from }
 
 fn short() -> Settings {
   Settings { proposal: :step_size(2.0), lag: 20, warm_up: 5, samples: 20 }
@@ -14,6 +15,27 @@ test "the corrected means are right where the plain ones are confidently wrong" 
   }
 
   for plain in batch.uncorrected_means() { expect plain.mean.abs() > 50.0 * plain.standard_error }
+}
+
+fn coordinates_and_squares(point: [F64]) -> List<F64> { point + point.map(x => x * x) }
+
+test "the corrected means are right in five dimensions, with each kind of proposal" {
+  model = Model { ..normal_from([4.0, -4.0, 4.0, -4.0, 4.0]), quantities: coordinates_and_squares }
+  proposal = each(
+    Proposal.step_size(0.8),
+    :step_sizes([0.5, 0.6, 0.7, 0.8, 0.9]),
+    :covariance(chained_covariance(5)),
+  )
+
+  settings = Settings { proposal, lag: 150, warm_up: 0, samples: 150 }
+  batch = Batch.run(model, settings, seed: 1, pairs: 1500, step_limit: 10_000)
+  :unbiased(means) = batch.means() else panic("every pair should have met")
+  expect means.size == 10
+  for i, estimate in means {
+    truth = if i < 5 { 0.0 } else { 1.0 }
+    expect (estimate.mean - truth).abs() < 4.0 * estimate.standard_error < 0.5
+    expect (batch.uncorrected_means()[i].mean - truth).abs() > 4.0 * estimate.standard_error
+  }
 }
 
 test "two standard errors cover the truth in about 95% of runs" {

@@ -1,6 +1,6 @@
-import random
+import random { Rng }
 import ./proposal { Proposal }
-import ../tests/helpers { exponential_from, has_chance, has_mean, normal_from }
+import ../tests/helpers { chained_covariance, exponential_from, has_chance, has_mean, normal_from }
 
 // Two chains about to take a step. `step_density` is their proposal's density, written out by hand.
 data Case {
@@ -134,4 +134,116 @@ test "equal chains take the same step" (seed: u32, x: i8, y: i8) {
   var leader = state_at(case.model, [F64(x), F64(y)]), follower = copy leader
   step(case.model, Scale(case.proposal, 2), edit leader, edit follower, Draw(2, edit rng))
   expect leader == follower
+}
+
+// A step with `chained_covariance`, in which each coordinate leans on the one before it.
+fn chained_step(dimensions: Size, edit rng: Rng) -> List<F64> {
+  var step: List<F64> = [0.5 * rng.normal()]
+  for i in 1..dimensions { step.push(0.6 * step[i - 1] + 0.4 * rng.normal()) }
+  step
+}
+
+// The log of that step's density, plus a constant.
+fn chained_log_density(by: [F64]) -> F64 {
+  var squares = (by[0] / 0.5).powi(2)
+  for i in 1..by.size { squares += ((by[i] - 0.6 * by[i - 1]) / 0.4).powi(2) }
+  -squares / 2.0
+}
+
+fn chained_density(by: [F64]) -> F64 { chained_log_density(by).exp() }
+
+fn plus(a: [F64], b: [F64]) -> List<F64> { List.filled_by(a.size, i => a[i] + b[i]) }
+fn minus(a: [F64], b: [F64]) -> List<F64> { List.filled_by(a.size, i => a[i] - b[i]) }
+
+fn in_six_dimensions() -> Case {
+  Case {
+    model: normal_from([0.0; 6]),
+    proposal: :covariance(chained_covariance(6)),
+    step_density: chained_density,
+    leader: [0.5, -0.5, 1.0, 0.0, -1.0, 1.5],
+    follower: [0.7, -0.3, 0.7, 0.2, -0.6, 1.2],
+  }
+}
+
+// A grid is too slow in six dimensions, so this takes the textbook's step, with its own generator.
+fn Case.textbook_landings(self, from: [F64], count: Size) -> List<List<F64>> {
+  var rng = random.new(2)
+  List.filled_by(count, _ => {
+    to = plus(from, chained_step(from.size, edit rng))
+    is_accepted = rng.chance((@model.log_density(to) - @model.log_density(from)).exp())
+    if is_accepted { to } else { copy from }
+  })
+}
+
+fn have_same_mean(a: [List<F64>], b: [List<F64>], f: fn([F64]) -> F64) -> Bool {
+  has_mean(List.filled_by(a.size, i => f(a[i]) - f(b[i])), 0.0)
+}
+
+fn expect_textbook_law(case: Case, from: List<F64>, points: [List<F64>]) {
+  textbook = case.textbook_landings(from, points.size)
+  expect have_same_mean(points, textbook, point => F64(Int(point == from)))
+  for i in 0..from.size {
+    expect have_same_mean(points, textbook, point => point[i])
+    expect have_same_mean(points, textbook, point => (point[i] - from[i]).powi(4))
+    for j in 0..=i {
+      expect have_same_mean(points, textbook, point => (point[i] - from[i]) * (point[j] - from[j]))
+    }
+  }
+}
+
+test "in six dimensions, each chain's step has the law of an uncoupled one" {
+  case = in_six_dimensions()
+  landings = case.landings()
+  expect_textbook_law(case, case.leader, landings.map(both => both.0))
+  expect_textbook_law(case, case.follower, landings.map(both => both.1))
+}
+
+test "in six dimensions, the chains meet as often as any coupling could make them" {
+  case = in_six_dimensions()
+  var rng = random.new(2), excesses = List<F64>()
+  for (leader, follower) in case.landings() {
+    // The mean of this share is the overlap of the two laws.
+    by = chained_step(6, edit rng)
+    to = plus(case.leader, by)
+    share = min(case.move_density(case.leader, to), case.move_density(case.follower, to))
+      / chained_density(by)
+    excesses.push(F64(Int(leader == follower)) - share)
+  }
+
+  expect has_mean(excesses, 0.0)
+}
+
+// Distances here are measured by the proposal's density. The mirror image is the only other point
+// that is as far from each chain as the leader's proposal is from the other, and that lies from
+// that proposal along the line between the chains.
+test "in any dimension, the follower proposes the leader's point if it can, or its mirror image" {
+  dimensions = each(3, 4, 9, 33, 130)
+  model = Model { ..normal_from(List.filled(dimensions, 0.0)), log_density: flat }
+  scale = Scale(:covariance(chained_covariance(dimensions)), dimensions)
+  var rng = random.new(1), shared = 0
+  for _ in 0..100 {
+    x = chained_step(dimensions, edit rng)
+    gap = chained_step(dimensions, edit rng).map(by => 1.5 * by / F64(dimensions).sqrt())
+    y = plus(x, gap)
+    draw = Draw(dimensions, edit rng)
+    var leader = state_at(model, x), follower = state_at(model, y)
+    step(model, scale, edit leader, edit follower, draw)
+
+    own = chained_log_density(minus(leader.point, x))
+    other = chained_log_density(minus(leader.point, y))
+    expect own.is_near(-math.dot(draw.noise, draw.noise) / 2.0, 1e-9)
+    expect (follower == leader) == (own + draw.log_height < other)
+    if follower == leader {
+      shared += 1
+      continue
+    }
+
+    expect chained_log_density(minus(follower.point, y)).is_near(own, 1e-9)
+    expect chained_log_density(minus(follower.point, x)).is_near(other, 1e-9)
+    apart = minus(follower.point, leader.point)
+    gaps = math.dot(apart, gap) / math.dot(gap, gap)
+    for i, by in apart { expect by.is_near(gaps * gap[i], 1e-9) }
+  }
+
+  expect 20 <= shared <= 80
 }

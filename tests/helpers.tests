@@ -44,3 +44,9 @@ pub fn has_mean(values: [F64], expected: F64) -> Bool {
 pub fn has_chance(trials: [Bool], chance: F64) -> Bool {
   has_mean(trials.map(happened => F64(Int(happened))), chance)
 }
+
+// The covariance of a proposal whose neighboring coordinates have a correlation of 0.6, and whose
+// step sizes are all 0.5. Such a step is easy to draw, and to weigh, without a matrix.
+pub fn chained_covariance(dimensions: Size) -> List<List<F64>> {
+  List.filled_by(dimensions, i => List.filled_by(dimensions, j => 0.25 * 0.6.powi((i - j).abs())))
+}
