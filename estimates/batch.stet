@@ -121,6 +121,14 @@ pub fn Batch.uncorrected_means(self) -> List<Estimate> {
 pub fn Batch.warm_up_bound(self, steps: Size) -> Estimate fails WarmUpError {
   claim succeeds == every pair in @pairs { pair.outcome is :met(_, _) }
 
+  // It's for the steps that were asked about, and no setting but the lag comes into it.
+  claim if succeeds {
+    identical(
+      result,
+      warm_up.bound(@pairs.filter_map(pair => pair.meeting_time()), @settings.lag, steps),
+    )
+  }
+
   warm_up.bound(@complete_meeting_times(), @settings.lag, steps)
 }
 
@@ -128,8 +136,16 @@ pub fn Batch.warm_up_bound(self, steps: Size) -> Estimate fails WarmUpError {
 pub fn Batch.warm_up_needed(self, tolerance: F64) -> Size fails WarmUpError {
   require tolerance > 0.0
 
+  claim succeeds
+    == (tolerance >= 1.0 / F64(@pairs.size) and every pair in @pairs { pair.outcome is :met(_, _) })
+
+  // One step fewer wouldn't do.
+  claim if succeeds and result > 0 { not (@warm_up_bound(result - 1).mean <= tolerance) }
+
+  // The bound is then within the tolerance, unless every pair has met by that time anyway.
   claim if succeeds {
-    every pair in @pairs { pair.outcome is :met(_, _) }
+    @warm_up_bound(result).mean <= tolerance
+      or every pair in @pairs { pair.outcome is :met(time, _) and time <= result }
   }
 
   warm_up.steps_needed(@complete_meeting_times(), @settings.lag, tolerance)

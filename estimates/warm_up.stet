@@ -26,11 +26,25 @@ pub fn bound(meeting_times: [Count], lag: Count, steps: Size) -> Estimate {
 }
 
 pub fn steps_needed(meeting_times: [Count], lag: Count, tolerance: F64) -> Size fails WarmUpError {
+  claim if succeeds and result > 0 {
+    not (bound(meeting_times, lag, result - 1).mean <= tolerance)
+  }
+
+  claim if succeeds {
+    bound(meeting_times, lag, result).mean <= tolerance
+      or every time in meeting_times { time <= result }
+  }
+
   if tolerance < 1.0 / F64(meeting_times.size) { fail :too_few_pairs }
 
   // The bound never rises, and is 0 by the last meeting, so a binary search finds the answer.
   var low: Size = 0, high: Size = meeting_times.max() else panic("a batch has at least one pair")
   while low < high {
+    invariant low <= high
+    invariant low == 0 or not (bound(meeting_times, lag, low - 1).mean <= tolerance)
+    invariant bound(meeting_times, lag, high).mean <= tolerance
+      or every time in meeting_times { time <= high }
+
     middle = (low + high) / 2
     if bound(meeting_times, lag, middle).mean <= tolerance {
       high = middle

@@ -1,7 +1,7 @@
 import math
 import ./batch { Batch }
 import ./pair { Settings }
-import ../tests/helpers { normal_from }
+import ../tests/helpers { mean_of, normal_from }
 
 test "the bound is the paper's mean of max(0, ceil((meeting time - lag - steps) / lag))" {
   times: List<Count> = [10, 11, 20, 41]
@@ -56,14 +56,14 @@ fn true_distances(times: Size) -> List<F64> {
   distances
 }
 
-fn batch_from_six(lag: Count, step_limit: Count) -> Batch {
-  settings = Settings { proposal: :step_size(1.0), lag, warm_up: 0, samples: 1 }
+fn batch_from_six(lag: Count, step_limit: Count, warm_up: Size = 0) -> Batch {
+  settings = Settings { proposal: :step_size(1.0), lag, warm_up, samples: 1 }
   Batch.run(normal_from([6.0]), settings, seed: 1, pairs: 4000, step_limit: step_limit)
 }
 
 test "the bound is above the true distance, and with a long lag it's close" {
   lag = each(1, 5, 60)
-  batch = batch_from_six(lag, step_limit: 1000)
+  batch = batch_from_six(lag, step_limit: 1000, warm_up: each(0, 15))
   for steps, distance in true_distances(40) {
     estimate = batch.warm_up_bound(steps)
     expect estimate.mean + 4.0 * estimate.standard_error >= distance
@@ -75,4 +75,49 @@ test "there's no bound if a pair is unmet" {
   batch = batch_from_six(60, step_limit: 90)
   expect batch.warm_up_bound(1000) fails :unmet_pairs(_)
   expect batch.warm_up_needed(0.5) fails :unmet_pairs(_)
+}
+
+// The paper's formula, with nothing but what a user can read from the batch.
+fn plain_bound(batch: Batch, steps: Int) -> F64 {
+  lag = batch.settings.lag
+  mean_of(batch.meeting_times().map(met_at => {
+    time = met_at else panic("every pair should have met")
+    max(0.0, (F64(time - lag - steps) / F64(lag)).ceil())
+  }))
+}
+
+test "a batch's bound and its warm-up needed come from its meeting times and its lag alone" (
+  seed: Int,
+  lag: Few,
+  warm_up: Few,
+  samples: Few,
+) {
+  settings = Settings { proposal: :step_size(1.0), lag, warm_up, samples }
+  batch = Batch.run(normal_from([6.0]), settings, seed, pairs: 16, step_limit: 1000)
+  for steps in 0..100 {
+    expect batch.warm_up_bound(steps).mean == plain_bound(batch, steps)
+  }
+
+  // With 16 pairs, the bound can equal the first two of these exactly.
+  for tolerance in [0.0625, 0.5, 0.3, 100.0] {
+    needed = batch.warm_up_needed(tolerance)
+    expect batch.warm_up_bound(needed).mean <= tolerance
+    for steps in 0..needed { expect batch.warm_up_bound(steps).mean > tolerance }
+  }
+}
+
+test "every pair of a large, merged batch counts in the bound" {
+  var batch = batch_from_six(5, step_limit: 1000)
+  batch.merge(Batch.run(normal_from([6.0]), batch.settings, 2, pairs: 4000, step_limit: 1000))
+  for steps in [0, 20, 40] {
+    expect batch.warm_up_bound(steps).mean == plain_bound(batch, steps)
+  }
+}
+
+test "after the warm-up that's said to be needed, a chain really is within the tolerance" {
+  batch = batch_from_six(each(1, 60), step_limit: 1000, warm_up: 15)
+  distances = true_distances(80)
+  for tolerance in [0.5, 0.1, 0.01] {
+    expect distances[batch.warm_up_needed(tolerance)] <= tolerance
+  }
 }
