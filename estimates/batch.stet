@@ -58,6 +58,20 @@ pub fn Batch.run(
 ) -> Batch fails ModelError | ProposalError | StepLimitTooLow {
   claim if succeeds { result.pairs.size == pairs and result.seeds == [seed] }
 
+  // Merges go by these, so they have to be the ones that were used.
+  claim if succeeds {
+    result.model_name == model.name and identical(result.settings, settings)
+  }
+
+  // Each pair has its own stream of the caller's seed, and the caller's limit.
+  claim if succeeds {
+    every index, pair in result.pairs {
+      if run_pair(model, settings, step_limit, random.stream(seed, index)) returns alone {
+        identical(pair, alone)
+      }
+    }
+  }
+
   fewest_steps = settings.fewest_steps()
   if step_limit < fewest_steps { fail StepLimitTooLow { fewest_steps } }
 
@@ -101,6 +115,14 @@ pub fn Batch.unmet_pairs(self) -> Size { @pairs.count(pair => pair.meeting_time(
 pub fn Batch.means(self) -> Means {
   claim (result is :unbiased(_)) == every pair in @pairs { pair.outcome is :met(_, _) }
   claim if result is :biased(_, unmet) { unmet == @pairs.count(pair => pair.outcome is :unmet(_)) }
+
+  // Each mean is of one value from every pair, whether or not it met.
+  claim match result {
+    :unbiased(means) | :biased(means, _) => means.size == @quantity_count()
+      and every column, mean in means {
+        identical(mean, estimate_mean(@pairs.map(pair => estimate_of(pair)[column])))
+      }
+  }
 
   estimates = column_means(@pairs.map(estimate_of))
   if Count.of(@unmet_pairs()) is some(unmet) {

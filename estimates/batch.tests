@@ -1,6 +1,6 @@
 import random { Rng }
 import ../sampler/proposal { Proposal }
-import ../tests/helpers { chained_covariance, normal_from }
+import ../tests/helpers { chained_covariance, mean_of, normal_from }
 
 fn short() -> Settings {
   Settings { proposal: :step_size(2.0), lag: 20, warm_up: 5, samples: 20 }
@@ -108,6 +108,37 @@ test "batches with neighboring seeds share no pairs, and merge to the same means
   expect Set.of(forward.pairs.map(pair => pair.uncorrected[0].bits())).size == 90
   expect forward.means() == backward.means()
   expect forward.warm_up_bound(10) == backward.warm_up_bound(10)
+}
+
+fn uniform_start(edit rng: Rng) -> List<F64> { [rng.float()] }
+
+// Each pair's only sample is its first random number, so two are alike only if they shared a
+// generator.
+fn first_draws(seed: Int, pairs: Count) -> Batch {
+  model = Model { ..normal_from([0.0]), start: uniform_start }
+  Batch.run(model, Settings { ..short(), lag: 1, warm_up: 0, samples: 1 }, seed, pairs, 1)
+}
+
+fn different_pairs(pairs: [Pair]) -> Size {
+  Set.of(pairs.map(pair => pair.uncorrected[0].bits())).size
+}
+
+test "no pair of a large batch is repeated, or left out of its means" {
+  batch = first_draws(1, pairs: 150_000)
+  expect different_pairs(batch.pairs) == 150_000
+
+  :biased([estimate], 150_000) = batch.means() else panic("no pair can meet in one step")
+  expect estimate.mean.is_near(mean_of(batch.pairs.map(pair => estimate_of(pair)[0])), 1e-12)
+  plain = batch.uncorrected_means()[0]
+  expect plain.mean.is_near(mean_of(batch.pairs.map(pair => pair.uncorrected[0])), 1e-12)
+}
+
+test "seeds that differ in their sign, or in any one bit, share no pairs" {
+  var seeds: List<Int> = [5, -5, 0, -1, Int.max_value(), Int.min_value(), Int.min_value() + 5]
+  for bit in 0..63 { seeds.push(5 ^ (1 << bit)) }
+  var batch = first_draws(seeds[0], pairs: 20)
+  for seed in seeds[1..] { batch.merge(first_draws(seed, pairs: 20)) }
+  expect different_pairs(batch.pairs) == 20 * seeds.size
 }
 
 test "a batch isn't counted twice, even by way of another" {
