@@ -51,7 +51,7 @@ By default it averages each coordinate. For anything else, such as a second mome
 The two warm-up calls fail if a pair is unmet. To watch one pair step by step, use [`Chains`](sampler/chains.stet).
 
 ### Several machines
-Give each machine its own seed, and have it send `json.encode(batch)`. Collect them with `batch.merge(json.decode<Batch>(sent))`, as the demo does. A merge fails if the model's name or the settings differ, or if a seed is repeated. Wait for every machine, since keeping only the quickest would favor pairs that met early.
+Give each machine its own seed, and have it send `json.encode(batch)`. Collect them with `batch.merge(json.decode<Batch>(sent))`, as the demo does. A merge fails if the model's name or the settings differ, if a seed is repeated, or if two seeds run some of the same pairs. Plain numbers such as 1, 2 and 3 make good seeds, and multiples of `0x9e3779b97f4a7c15` don't. Wait for every machine, since keeping only the quickest would favor pairs that met early.
 
 ### Choosing settings
 | Setting | What it is |

@@ -5,6 +5,7 @@ import parallel
 import random
 import ./estimate { Estimate, estimate_mean }
 import ./pair { Pair, Settings, estimate_of, run_pair }
+import ./seeds { share_pairs }
 import ./warm_up { WarmUpError }
 import ../sampler/model { Count, Model, ModelError }
 import ../sampler/proposal { ProposalError }
@@ -33,7 +34,11 @@ StepLimitTooLow is Shown {
   }
 }
 
-pub type MergeError = different_models | different_settings | repeated_seed(Int)
+pub type MergeError =
+  | different_models
+  | different_settings
+  | repeated_seed(Int)
+  | overlapping_seeds(Int, Int)
 
 MergeError is Shown {
   fn text(self) -> LogLine {
@@ -41,6 +46,8 @@ MergeError is Shown {
       :different_models => "the batches are from different models"
       :different_settings => "the batches have different settings"
       :repeated_seed(seed) => "both batches used the seed {seed}, so pairs would be counted twice"
+      :overlapping_seeds(first, second) =>
+        "the seeds {first} and {second} run some of the same pairs"
     }
   }
 }
@@ -89,7 +96,12 @@ pub fn Batch.merge(edit self, other: Batch) fails MergeError {
     == (old @model_name == other.model_name
       and old @settings == other.settings
       and (old self).quantity_count() == other.quantity_count()
-      and every seed in other.seeds { not (old @seeds).has(seed) })
+      and every seed in other.seeds { not (old @seeds).has(seed) }
+      and every first in old @seeds {
+        every second in other.seeds {
+          not share_pairs(first, (old @pairs).size, second, other.pairs.size)
+        }
+      })
 
   claim if succeeds {
     identical(@pairs, old @pairs + other.pairs) and @seeds == old @seeds + other.seeds
@@ -103,6 +115,17 @@ pub fn Batch.merge(edit self, other: Batch) fails MergeError {
 
   if @settings != other.settings { fail :different_settings }
   if other.seeds.first_where(seed => @seeds.has(seed)) is some(seed) { fail :repeated_seed(seed) }
+
+  // A merged batch doesn't say how many pairs each seed ran, so any of them might have run them
+  // all.
+  for first in @seeds {
+    for second in other.seeds {
+      if share_pairs(first, @pairs.size, second, other.pairs.size) {
+        fail :overlapping_seeds(first, second)
+      }
+    }
+  }
+
   @seeds.extend(other.seeds)
   @pairs.extend(other.pairs)
 }

@@ -141,6 +141,29 @@ test "seeds that differ in their sign, or in any one bit, share no pairs" {
   expect different_pairs(batch.pairs) == 20 * seeds.size
 }
 
+// This is a common way to spread machines' numbers over all the seeds.
+fn hashed(machine: u64) -> Int { Int.wrap(machine *% 0x9e37_79b9_7f4a_7c15) }
+
+test "different seeds are merged just if they share no pairs" {
+  var batch = first_draws(hashed(40), pairs: 3)
+  other = first_draws(hashed(u64(each(0..80))), pairs: 7)
+  if other.seeds == batch.seeds { return }
+
+  if different_pairs(batch.pairs + other.pairs) == 10 {
+    expect batch.merge(other) succeeds
+  } else {
+    expect batch.merge(other) fails :overlapping_seeds(_, _)
+  }
+}
+
+test "seeds that share pairs are found among those of merged batches" {
+  var first = first_draws(1, pairs: 3), second = first_draws(2, pairs: 3)
+  first.merge(first_draws(hashed(40), pairs: 3))
+  second.merge(first_draws(hashed(44), pairs: 3))
+  expect first.merge(second) fails MergeError.overlapping_seeds(hashed(40), hashed(44))
+  expect first.pairs.size == 6
+}
+
 test "a batch isn't counted twice, even by way of another" {
   var first = small_batch(1), second = small_batch(2)
   first.merge(small_batch(3))

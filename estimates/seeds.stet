@@ -1,0 +1,75 @@
+// Different seeds can run the same pairs.
+//
+// `random.stream(seed, i)` is `random.new(seed + 4 * i * golden)`, modulo 2^64. Seeds that are
+// small or random are almost never that far apart. But multiplying a machine's number by that same
+// constant is a common way to make a seed, and machines whose numbers differ by four then run
+// nearly all the same pairs.
+
+import ../sampler/model { Count }
+
+const golden: u64 = 0x9e37_79b9_7f4a_7c15  // SplitMix64's increment.
+
+// Multiplying by this divides by `golden`, modulo 2^64.
+const inverse_of_golden: u64 = 0xf1de_83e1_9937_733d
+
+// Whether runs with these seeds and these numbers of pairs have a generator in common.
+pub fn share_pairs(first: Int, first_pairs: Count, second: Int, second_pairs: Count) -> Bool {
+  // None is missed. That `random.stream` works as is said above is only tested.
+  claim every i in 0..first_pairs {
+    every j in 0..second_pairs {
+      if stream_seed(first, i) == stream_seed(second, j) { result }
+    }
+  }
+
+  prove every i in 0..first_pairs {
+    every j in 0..second_pairs {
+      if stream_seed(first, i) == stream_seed(second, j) {
+        if i <= j {
+          increments(first, second) == 4 * (j - i)
+        } else {
+          increments(second, first) == 4 * (i - j)
+        }
+      }
+    }
+  } by {
+    increments_are_found(first, i, second, j)
+    increments_are_found(second, j, first, i)
+  }
+
+  starts_within(first, second, second_pairs) or starts_within(second, first, first_pairs)
+}
+
+// Whether this seed's first pair is one of the other's.
+fn starts_within(seed: Int, other: Int, other_pairs: Count) -> Bool {
+  count = increments(seed, other)
+  count % 4 == 0 and count / 4 < other_pairs
+}
+
+// How many times `golden` has to be added to `from` to reach `to`.
+fn increments(to: Int, from: Int) -> u64 { (u64.wrap(to) -% u64.wrap(from)) *% inverse_of_golden }
+
+spec fn stream_seed(seed: Int, index: Int) -> Int { (seed + 4 * index * golden).floor_mod(1 << 64) }
+
+proof fn increments_are_found(to: Int, i: Size, from: Int, j: Size) {
+  require Int.min_value() <= to <= Int.max_value(), Int.min_value() <= from <= Int.max_value()
+  claim if i <= j and stream_seed(to, i) == stream_seed(from, j) {
+    increments(to, from) == 4 * (j - i)
+  }
+
+  if i <= j and stream_seed(to, i) == stream_seed(from, j) {
+    gap = u64.wrap(to) -% u64.wrap(from)
+    laps = (gap - 4 * (j - i) * golden) / (1 << 64)
+    inverse_divides(gap, u64(4 * (j - i)), laps)
+  }
+}
+
+proof fn inverse_divides(gap: u64, count: u64, laps: Int) {
+  require gap == count * golden + laps * (1 << 64)
+  claim gap *% inverse_of_golden == count
+
+  carried = count * (golden * inverse_of_golden / (1 << 64)) + laps * inverse_of_golden
+  prove gap * inverse_of_golden == count + carried * (1 << 64)
+  prove gap * inverse_of_golden / (1 << 64) == carried
+  prove gap * inverse_of_golden % (1 << 64) == count
+  prove gap *% inverse_of_golden == gap * inverse_of_golden % (1 << 64)
+}
