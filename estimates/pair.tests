@@ -11,12 +11,17 @@ fn corrected(pair: Pair) -> List<F64> {
   estimate
 }
 
-// The estimate as the paper defines it, from both whole paths.
-fn plain_estimate(model: Model, settings: Settings, take rng: Rng) -> (F64, F64) {
+// The estimate as the paper defines it, from both whole paths up to the step limit.
+fn plain_estimate(
+  model: Model,
+  settings: Settings,
+  step_limit: Count,
+  take rng: Rng,
+) -> (F64, F64) {
   lag = settings.lag
   var chains = Chains(model, settings.proposal, lag, rng)
   var xs = List<F64>(), ys = List<F64>()
-  for time in 0..300 {
+  for time in 0..=step_limit {
     xs.push(chains.leader_point()[0])
     if time >= lag { ys.push(chains.follower_point()[0]) }
     chains.step()
@@ -36,8 +41,25 @@ fn plain_estimate(model: Model, settings: Settings, take rng: Rng) -> (F64, F64)
 test "the running sums agree with the definition" (seed: u32, lag: Few, first: Few, samples: Few) {
   (model, settings) = (normal_from([12.0]), short(lag, first - 1, samples))
   pair = run_pair(model, settings, 300, random.new(seed))
-  (average, estimate) = plain_estimate(model, settings, random.new(seed))
+  (average, estimate) = plain_estimate(model, settings, 300, random.new(seed))
   expect pair.uncorrected[0].is_near(average, 1e-10) and corrected(pair)[0].is_near(estimate, 1e-10)
+}
+
+test "at every step limit, an unmet pair has all of the correction that it had reached" (
+  seed: u32,
+  lag: Few,
+  first: Few,
+  samples: Few,
+) {
+  (model, settings) = (normal_from([30.0]), short(lag, first - 1, samples))
+  met_at = run_pair(model, settings, 1000, random.new(seed)).meeting_time()
+    else panic("the pair should have met")
+  for step_limit in settings.fewest_steps()..met_at {
+    pair = run_pair(model, settings, step_limit, random.new(seed))
+    :unmet([truncated]) = pair.outcome else panic("the pair shouldn't have met yet")
+    (average, estimate) = plain_estimate(model, settings, step_limit, random.new(seed))
+    expect pair.uncorrected[0].is_near(average, 1e-10) and truncated.is_near(estimate, 1e-10)
+  }
 }
 
 fn moments(point: [F64]) -> List<F64> { [point[0], point[0] * point[0]] }
