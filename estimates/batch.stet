@@ -79,6 +79,13 @@ pub fn Batch.run(
     }
   }
 
+  // No pair is said to have met before its follower moved, or after the limit.
+  claim if succeeds {
+    every pair in result.pairs {
+      if pair.outcome is :met(time, _) { settings.lag < time <= step_limit }
+    }
+  }
+
   fewest_steps = settings.fewest_steps()
   if step_limit < fewest_steps { fail StepLimitTooLow { fewest_steps } }
 

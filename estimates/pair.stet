@@ -49,6 +49,8 @@ pub fn estimate_of(pair: Pair) -> List<F64> {
 pub fn run_pair(model: Model, settings: Settings, step_limit: Count, take rng: Rng) -> Pair {
   require step_limit >= settings.fewest_steps()
 
+  claim if succeeds and result.outcome is :met(time, _) { settings.lag < time <= step_limit }
+
   var chains = Chains(model, settings.proposal, settings.lag, rng)
   follow(model, settings, step_limit, edit chains)
 }
@@ -62,6 +64,9 @@ fn follow(model: Model, settings: Settings, step_limit: Count, edit chains: Chai
   }
 
   claim if succeeds and result.meeting_time() is none { chains.time == step_limit }
+
+  // No pair stops short of its last sample.
+  claim if succeeds { chains.time >= min(settings.last_sample(), step_limit) }
 
   var totals = Totals(model.quantities(chains.leader_point()).size)
   loop {

@@ -21,11 +21,18 @@ pub type Chains {
   pub readonly lag: Count,
   pub readonly time: Size,
 }
+  // The follower stays at its start until the lag is over, so the chains can't meet before then.
+  claim match @follower {
+    :apart(state) => @time > @lag or identical(state.point, @follower_start)
+    :met_at(time) => @lag < time <= @time
+  }
 
 // Draws the two starting points independently.
 pub fn Chains.new(model: Model, proposal: Proposal, lag: Count, take rng: Rng) -> Chains
     fails ModelError | ProposalError {
-  claim if succeeds { result.time == 0 and result.meeting_time() is none }
+  claim if succeeds {
+    result.time == 0 and result.lag == lag and result.meeting_time() is none
+  }
 
   scale = Scale(proposal, model.dimensions)
   leader = draw_start(model, edit rng)
