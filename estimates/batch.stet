@@ -4,11 +4,11 @@ import json { Json }
 import parallel
 import random
 import ./estimate { Estimate, estimate_mean }
-import ./pair { Pair, Settings, estimate_of, run_pair }
+import ./pair { Pair, Settings, estimate_of, has_finite_numbers, run_pair }
 import ./seeds { share_pairs }
 import ./warm_up { WarmUpError }
 import ../sampler/model { Count, Model, ModelError }
-import ../sampler/proposal { ProposalError }
+import ../sampler/proposal { ProposalError, Scale, is_usable }
 
 // Callers can't change the pairs, since dropping the slow ones would bring the bias back.
 pub type Batch {
@@ -18,8 +18,17 @@ pub type Batch {
   pub readonly pairs: List<Pair>,
 }
   claim not @seeds.is_empty() and not @pairs.is_empty() and have_same_quantities(@pairs)
+  claim @seeds.size <= @pairs.size, "can't have more seeds than pairs"
+  // allow(slow-guard): There's a seed for each machine, and merging them took just as many steps.
+  claim every i, seed in @seeds { not @seeds[..i].has(seed) }, "can't have a seed twice"
+  claim is_usable(@settings.proposal), "must have a proposal that a chain could use"
+  claim every pair in @pairs { not met_within_lag(pair, @settings.lag) },
+    "can't have a pair that met before its follower moved"
+  claim every pair in @pairs { has_finite_numbers(pair) },
+    "can't have an estimate that isn't finite"
 
-// This is how a batch gets to another machine. Every number reads back exactly.
+// This is how a batch gets to another machine. Every number reads back exactly, and a batch that
+// breaks one of the claims above is refused.
 pub Batch is Json
 
 // An estimate of each quantity's mean. One unmet pair is enough to make them biased, by an amount
@@ -88,6 +97,7 @@ pub fn Batch.run(
 
   fewest_steps = settings.fewest_steps()
   if step_limit < fewest_steps { fail StepLimitTooLow { fewest_steps } }
+  _ = Scale(settings.proposal, model.dimensions)  // The batch keeps the proposal, so check it here.
 
   finished = parallel.filled_by(pairs, index => {
     run_pair(model, settings, step_limit, random.stream(seed, index))
@@ -220,3 +230,5 @@ fn have_same_quantities(pairs: [Pair]) -> Bool {
       and estimate_of(pair).size == pair.uncorrected.size
   })
 }
+
+fn met_within_lag(pair: Pair, lag: Count) -> Bool { pair.outcome is :met(time, _) and time <= lag }

@@ -46,10 +46,15 @@ pub fn estimate_of(pair: Pair) -> List<F64> {
   }
 }
 
+pub fn has_finite_numbers(pair: Pair) -> Bool {
+  pair.uncorrected.all(x => x.is_finite()) and estimate_of(pair).all(x => x.is_finite())
+}
+
 pub fn run_pair(model: Model, settings: Settings, step_limit: Count, take rng: Rng) -> Pair {
   require step_limit >= settings.fewest_steps()
 
   claim if succeeds and result.outcome is :met(time, _) { settings.lag < time <= step_limit }
+  claim if succeeds { has_finite_numbers(result) }
 
   var chains = Chains(model, settings.proposal, settings.lag, rng)
   follow(model, settings, step_limit, edit chains)
@@ -68,6 +73,8 @@ fn follow(model: Model, settings: Settings, step_limit: Count, edit chains: Chai
   // No pair stops short of its last sample.
   claim if succeeds { chains.time >= min(settings.last_sample(), step_limit) }
 
+  claim if succeeds { has_finite_numbers(result) }
+
   var totals = Totals(model.quantities(chains.leader_point()).size)
   loop {
     totals.add(model, settings, chains)
@@ -81,14 +88,15 @@ fn follow(model: Model, settings: Settings, step_limit: Count, edit chains: Chai
     uncorrected[i] + totals.corrections[i] / F64(settings.samples)
   })
 
-  if not estimate.all(x => x.is_finite()) { fail ModelError.quantities_too_large }
   outcome: Outcome = if chains.meeting_time() is some(time) {
     :met(time, estimate)
   } else {
     :unmet(estimate)
   }
 
-  Pair { outcome, uncorrected }
+  pair = Pair { outcome, uncorrected }
+  if not has_finite_numbers(pair) { fail ModelError.quantities_too_large }
+  pair
 }
 
 // Running sums for each quantity, so that no path has to be kept.

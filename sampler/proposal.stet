@@ -39,6 +39,18 @@ pub fn Scale.new(proposal: Proposal, dimensions: Size) -> Scale fails ProposalEr
   scale
 }
 
+// Whether there's some number of dimensions that this proposal would do for.
+pub fn is_usable(proposal: Proposal) -> Bool {
+  dimensions = match proposal {
+    :step_size(_) => 1
+    :step_sizes(sizes) => sizes.size
+    :covariance(rows) => rows.size
+  }
+
+  _ = Scale(proposal, dimensions) catch _ { return false }
+  dimensions > 0
+}
+
 // Returns the point that this noise leads to from `origin`.
 pub fn Scale.shifted(self, origin: [F64], noise: [F64]) -> List<F64> {
   require origin.size == @diagonal.size, noise.size == @diagonal.size

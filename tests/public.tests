@@ -41,6 +41,56 @@ test "a saved batch that makes no sense is refused" {
   expect saved_batch(pairs) fails json.Error { .. }
 }
 
+const two_pairs = "\{{header},\"pairs\":[{met},{unmet}]}"
+
+fn saved_with(before: Str, after: Str) -> Batch {
+  expect two_pairs.contains(before)
+  json.decode<Batch>(two_pairs.replace(before, after))
+}
+
+test "a saved batch needs different seeds, and a pair for each" {
+  expect saved_with("[7]", "[7,-7]").seeds == [7, -7]
+  expect saved_with("[7]", each("[]", "[7,7]", "[7,8,9]")) fails json.Error { .. }
+}
+
+test "a saved pair can't have met before its follower moved" {
+  expect saved_with(`"lag":2`, `"lag":4`).meeting_times() == [5, none]
+  expect saved_with(`"lag":2`, each(`"lag":5`, `"lag":50`)) fails json.Error { .. }
+}
+
+test "a saved pair's numbers have to be finite, whether or not it met" {
+  list = each("[1.5]", "[0.5]", "[2]")
+  expect saved_with(list, "[1e308]") succeeds
+  expect saved_with(list, each(`["NaN"]`, `["Infinity"]`, `["-Infinity"]`)) fails json.Error { .. }
+}
+
+test "a saved batch needs a proposal that could have run" {
+  expect saved_with(`"step_size":1`, `"covariance":[[2,1],[1,2]]`) succeeds
+  proposal = each(
+    `"step_size":0`,
+    `"step_size":"NaN"`,
+    `"step_sizes":[]`,
+    `"step_sizes":[1,-1]`,
+    `"covariance":[]`,
+    `"covariance":[[1],[0,1]]`,
+    `"covariance":[[1,2],[2,1]]`,
+    `"covariance":[[1,0],[0.5,1]]`,
+  )
+
+  expect saved_with(`"step_size":1`, proposal) fails json.Error { .. }
+}
+
+test "a merged batch reads back, even with one pair for each seed" (seed: i32) {
+  (model, settings) = (normal_from([0.0]), Settings { ..settings_with(:step_size(1.0)), lag: 1 })
+  var batch = Batch.run(model, settings, seed, pairs: 1, step_limit: 100)
+  for later in 1..20 {
+    batch.merge(Batch.run(model, settings, Int(seed) + later, 1, 100))
+  }
+
+  copied = json.decode<Batch>(json.encode(batch))
+  expect copied.seeds == batch.seeds and copied.pairs == batch.pairs
+}
+
 test "a batch's pair can be replayed step by step" {
   (model, settings) = (normal_from([4.0]), settings_with(:step_size(1.0)))
   batch = Batch.run(model, settings, seed: 7, pairs: 5, step_limit: 1000)
