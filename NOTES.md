@@ -23,6 +23,6 @@
 - One pair's standard error is infinite.
 - The warm-up bound isn't capped at 1.
 - A covariance matrix may be asymmetric by up to 1e-6 in a correlation, and its lower triangle is used.
-- A batch that's read from JSON is refused if it has no seeds or no pairs, a seed twice, more seeds than pairs, a proposal that a run would refuse, a meeting at or before the lag, an estimate that isn't finite, or lists of different sizes.
+- Besides what README.md lists, a batch that's read from JSON is refused if it has no seeds, no pairs, or estimates of different sizes.
 - When a merge looks for seeds that run the same pairs, it supposes that each seed of a merged batch ran as many pairs as that whole batch has. So it may refuse two seeds that only come close to overlapping.
 - The order of merges doesn't change a mean or a bound, even in its last digit.

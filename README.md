@@ -67,21 +67,56 @@ Poor settings make the estimates noisy or the pairs slow to meet, but add no bia
 - **Spread the starts widely.** Unbiased means right on average over all seeds. If no chain in your batch finds some part of the target, neither the standard error nor the warm-up bound can show it.
 
 ## What's proved
-These hold for calls that return. The prover checks them with this package's own uses, such as the demo's model.
+These are about calls that return. It isn't proved that a run succeeds, or that a pair ever meets.
+
+**For any batch, whatever model it came from.** This code never calls your functions.
+- Means are called unbiased, and `warm_up_bound` answers, exactly when every pair met. Each of `means()` is worked out from one value of every pair, met or not.
+- `warm_up_bound` is worked out from every meeting time, the lag and the steps that you ask about, and from no other setting.
+- One step before `warm_up_needed`'s answer, that bound isn't within the tolerance. At the answer it is, or else every pair has met by then. It answers exactly when every pair met and there are enough of them for the tolerance.
+- A merge keeps every pair of both batches, and a refused merge changes nothing. It refuses a repeated seed, and seeds whose streams overlap by the formula in [seeds.stet](estimates/seeds.stet).
+- The whole-number weights in the correction and in the warm-up bound count what their definitions say.
+
+**For your model too.** This code does call your `log_density`, `start` and `quantities`. The prover takes them as unknown functions, so these rest on nothing about the demo's model or any other.
 - Once two chains have met, they stay exactly equal. A meeting is recorded at the first step that leaves them at the same point, other than the follower's start.
 - In a coupled step, the leading chain lands exactly where an uncoupled one would with the same random numbers.
 - A pair is reported as met just if its chains met. It never passes the step limit, and is reported as unmet only at the limit.
-- Means are called unbiased, and `warm_up_bound` answers, exactly when every pair met.
-- A merge keeps every pair of both batches and refuses a repeated seed. A refused merge changes nothing.
-- The whole-number weights in the correction and in the warm-up bound count what their definitions say.
+- A run has as many pairs as you asked for, and pair i is the one that `random.stream(seed, i)` gives. It records the seed, the settings and the model's name that were used.
+- No run or merge makes a batch with a seed twice, more seeds than pairs, or a pair that met before its follower moved.
+
+Stet doesn't carry a package's proofs over to your program, and so it reports these as proved only for the package's own code. To have one proved of the code that you ship, claim it on a function of your own, and run `stet prove`. For example, add these to the program above:
+
+```stet
+fn step(edit chains: meet.Chains) {
+  claim if (old chains).meeting_time() is not none {
+    identical(chains.leader_point(), chains.follower_point())
+  }
+
+  chains.step()
+}
+
+fn run(model: Model, settings: Settings) -> Batch {
+  claim if succeeds { result.pairs.size == 1000 }
+  claim if succeeds and result.means() is :unbiased(_) {
+    every pair in result.pairs { pair.outcome is :met(time, _) and time <= 100_000 }
+  }
+
+  Batch.run(model, settings, seed: 1, pairs: 1000, step_limit: 100_000)
+}
+```
 
 ## What's only tested
-Everything about probability, and the floating-point arithmetic:
-- Each chain has an uncoupled chain's law, and in one step they meet as often as any coupling could make them. Both are compared with numerical integrals.
-- The corrected means match known targets, and a plain version that keeps whole paths. Their standard errors cover the truth about as often as they should.
-- The warm-up bound is above the true distance, which is worked out on a grid.
-- Different seeds give different pairs, and a batch reads back exactly from JSON.
+Everything about probability, and the floating-point arithmetic, which includes taking each average. These tests use the package's own targets, and not yours.
+- Each chain has an uncoupled chain's law, and in one step they meet as often as any coupling could make them. Both are compared with numerical integrals in one and two dimensions, and with a textbook sampler in six. The noise is tested in 40 dimensions, and its mirroring in up to 130.
+- The corrected means match known targets in up to five dimensions. A pair's estimate, met or not, matches a plain version that keeps whole paths. The standard errors cover the truth about as often as they should.
+- The warm-up bound follows the paper's formula, and never rises. It's above the true distance, which is worked out on a grid, and a chain really is within the tolerance after the warm-up that's said to be needed.
+- A run's streams differ, and `random.stream` follows the formula that a merge relies on. Seeds that are counted off, as 1, 2, 3, aren't refused.
+- A batch reads back exactly from JSON.
 
-The proposal, and every answer from your functions, are checked at run time. A NaN fails the run. Nothing checks the theory's conditions on your target: that long meeting times are rare enough, and that your quantities have a little more than a finite variance.
+## What's checked at run time
+The proposal, and every answer from your functions, are checked. A NaN fails the run.
+
+A batch that's read from JSON is refused if it has a seed twice, more seeds than pairs, a meeting at or before the lag, a number that isn't finite or a proposal that no chain could use. That can't show whether its pairs really came from its model and seeds, so don't edit the JSON, or take it from a machine that you don't trust.
+
+Nothing checks the theory's conditions on your target: that long meeting times are rare enough, and that your quantities have a little more than a finite variance.
 
 The methods are from Jacob, O'Leary and Atchadé (2020), Biswas, Jacob and Vanetti (2019), and Wang, O'Leary and Jacob (2021). The source cites each where it's used.
