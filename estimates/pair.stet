@@ -56,6 +56,9 @@ pub fn run_pair(model: Model, settings: Settings, step_limit: Count, take rng: R
   claim if succeeds and result.outcome is :met(time, _) { settings.lag < time <= step_limit }
   claim if succeeds { has_finite_numbers(result) }
 
+  // So what `follow` claims of the limit is about the caller's.
+  claim before follow(step_limit: limit) { limit == step_limit }
+
   var chains = Chains(model, settings.proposal, settings.lag, rng)
   follow(model, settings, step_limit, edit chains)
 }
