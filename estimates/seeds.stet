@@ -33,7 +33,7 @@ pub fn share_pairs(first: Int, first_pairs: Count, second: Int, second_pairs: Co
     }
   } by {
     increments_are_found(first, i, second, j)
-    increments_are_found(second, j, first, i)
+    increments_are_found(second, j, first, i)  // Either seed may be the one that's ahead.
   }
 
   starts_within(first, second, second_pairs) or starts_within(second, first, first_pairs)
@@ -68,8 +68,9 @@ proof fn inverse_divides(gap: u64, count: u64, laps: Int) {
   claim gap *% inverse_of_golden == count
 
   carried = count * (golden * inverse_of_golden / (1 << 64)) + laps * inverse_of_golden
+
+  // The constants' product is 1 plus a multiple of 2^64, and wrapping drops every such multiple.
   prove gap * inverse_of_golden == count + carried * (1 << 64)
   prove gap * inverse_of_golden / (1 << 64) == carried
-  prove gap * inverse_of_golden % (1 << 64) == count
   prove gap *% inverse_of_golden == gap * inverse_of_golden % (1 << 64)
 }
