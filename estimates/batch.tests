@@ -38,6 +38,18 @@ test "the corrected means are right in five dimensions, with each kind of propos
   }
 }
 
+// A Unix time in seconds, which is known to a tenth of a millisecond.
+const event_time = 1_799_488_000.123
+fn event_log_density(point: [F64]) -> F64 { -((point[0] - event_time) / 1e-4).powi(2) / 2.0 }
+
+test "a long run's mean is right for a narrow target that's far from zero" {
+  model = Model { ..normal_from([event_time]), log_density: event_log_density }
+  settings = Settings { ..short(), proposal: :step_size(2e-4), samples: 20_000 }
+  batch = Batch.run(model, settings, seed: 1, pairs: 20, step_limit: 30_000)
+  :unbiased([estimate]) = batch.means() else panic("every pair should have met")
+  expect (estimate.mean - event_time).abs() < 4.0 * estimate.standard_error < 1e-5
+}
+
 test "two standard errors cover the truth in about 95% of runs" {
   var covered = 0
   for seed in 0..300 {
