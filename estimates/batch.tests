@@ -50,6 +50,34 @@ test "a long run's mean is right for a narrow target that's far from zero" {
   expect (estimate.mean - event_time).abs() < 4.0 * estimate.standard_error < 1e-5
 }
 
+// The second quantity is the first without its offset, and has been rounded just as much.
+fn with_and_without(point: [F64], offset: F64) -> List<F64> {
+  [offset + point[0], (offset + point[0]) - offset]
+}
+
+type Exponent = Int where 16 <= it <= 52
+
+test "adding a constant to a quantity adds just that to its means, met or not" (
+  seed: Int,
+  exponent: Exponent,
+  fraction: u16,
+  extra_samples: u8,
+) {
+  offset = (1.0 + F64(fraction) / 65_537.0).ldexp(exponent) * each(1.0, -1.0)
+  model = Model { ..normal_from([20.0]), quantities: with_and_without(_, offset) }
+  settings = Settings { ..short(), lag: 2, samples: 1 + 8 * Int(extra_samples) }
+  batch = Batch.run(model, settings, seed, pairs: 3, step_limit: settings.fewest_steps())
+  corrected = match batch.means() {
+    :unbiased(means) | :biased(means, _) => means
+  }
+
+  // On its way to a mean, a number of the offset's size is rounded at most five times.
+  tolerance = 2.5 * F64.epsilon() * offset.abs()
+  for means in [corrected, batch.uncorrected_means()] {
+    expect (means[0].mean - offset).is_near(means[1].mean, tolerance)
+  }
+}
+
 test "two standard errors cover the truth in about 95% of runs" {
   var covered = 0
   for seed in 0..300 {
