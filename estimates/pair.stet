@@ -9,6 +9,7 @@
 // estimate is the average of that sum over the sampled times s. See Jacob, O'Leary and Atchadé
 // (2020), "Unbiased Markov chain Monte Carlo methods with couplings".
 
+import math { ExactSum }
 import random { Rng }
 import ../sampler/chains { Chains }
 import ../sampler/model { Count, Model, ModelError, quantities_at }
@@ -86,7 +87,7 @@ fn follow(model: Model, settings: Settings, step_limit: Count, edit chains: Chai
     chains.step()
   }
 
-  uncorrected = totals.samples.map(total => total / F64(settings.samples))
+  uncorrected = totals.samples.map(total => total.value() / F64(settings.samples))
   estimate = List.filled_by(uncorrected.size, i => {
     uncorrected[i] + totals.corrections[i] / F64(settings.samples)
   })
@@ -103,10 +104,17 @@ fn follow(model: Model, settings: Settings, step_limit: Count, edit chains: Chai
 }
 
 // Running sums for each quantity, so that no path has to be kept.
-type Totals { samples: List<F64>, corrections: List<F64> } where samples.size == corrections.size
+//
+// A plain sum of samples that are close together and far from zero would round the same way in
+// every pair, which is a bias. The corrections are differences, so they have no such offset.
+type Totals { samples: List<ExactSum>, corrections: List<F64> }
+  where samples.size == corrections.size
 
 fn Totals.new(quantities: Size) -> Totals {
-  Totals { samples: List.filled(quantities, 0.0), corrections: List.filled(quantities, 0.0) }
+  Totals {
+    samples: List.filled(quantities, ExactSum.new()),
+    corrections: List.filled(quantities, 0.0),
+  }
 }
 
 fn Totals.add(edit self, model: Model, settings: Settings, chains: Chains) {
@@ -116,7 +124,7 @@ fn Totals.add(edit self, model: Model, settings: Settings, chains: Chains) {
 
   leader = quantities_at(model, chains.leader_point(), @samples.size)
   if is_sampled {
-    for i, value in leader { @samples[i] += value }
+    for i, value in leader { @samples[i].add(value) }
   }
 
   if weight > 0 {
