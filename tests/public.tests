@@ -120,3 +120,15 @@ test "a sampler that never moves isn't called unbiased or warmed up" {
   expect batch.means() is :biased(_, 100)
   expect batch.warm_up_needed(0.01) fails :unmet_pairs(100)
 }
+
+// The first coordinate is a time in nanoseconds. Neighboring F64s there are 256 apart.
+fn time_and_level(point: [F64]) -> F64 {
+  -((point[0] - 1.700_000_005e18) / 1e9).powi(2) / 2.0 - point[1].powi(2) / 2.0
+}
+
+test "a sampler that never moves in one coordinate isn't called unbiased or warmed up" {
+  model = Model { ..normal_from([1.7e18, 0.0]), log_density: time_and_level }
+  batch = Batch.run(model, settings_with(:step_size(2.0)), 1, 100, step_limit: 200)
+  expect batch.means() is :biased(_, 100)
+  expect batch.warm_up_needed(0.01) fails :unmet_pairs(100)
+}
