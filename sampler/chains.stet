@@ -86,6 +86,11 @@ pub fn Chains.step(edit self) fails ModelError {
     }
   }
 
+  // Chains never meet just because they began with the same value in some coordinate.
+  claim if (old self).meeting_time() is none and @meeting_time() is not none {
+    every i, start in old @follower_start { @follower_point().get(i) != start }
+  }
+
   draw = Draw(@model.dimensions, edit @rng)
   if @time >= @lag and edit @follower is :apart(follower) {
     coupling.step(@model, @scale, edit @leader, edit follower, draw)

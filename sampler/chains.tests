@@ -61,6 +61,21 @@ test "chains that are stuck at the same start haven't met" {
   }
 }
 
+test "chains from one start meet just if their steps can move every coordinate" (
+  seed: u32,
+  lag: Lag,
+  is_stuck: [Bool; 3],
+) {
+  model = normal_from([1.0, -2.0, 3.0])
+  sizes = is_stuck.map(stuck => if stuck { 1e-30 } else { 1.0 })
+  var chains = Chains(model, :step_sizes(sizes), lag, random.new(seed))
+  for _ in 0..500 { chains.step() }
+  expect (chains.meeting_time() is none) == is_stuck.has(true)
+
+  // They're counted as apart, but they've coincided, and so they stay equal.
+  expect chains.leader_point() == chains.follower_point()
+}
+
 test "chains that are still at the same start after the lag leave it together" (seed: u32) {
   model = exponential_from(1.0)
   var chains = Chains(model, :step_size(20.0), 1, random.new(seed))
