@@ -16,7 +16,7 @@
 ## Other rules
 - The step limit counts the leader's steps, including the lag. A pair that meets on the last step that's allowed has met.
 - A step limit that leaves no room for the lag or the samples is refused before anything runs.
-- Two chains that are both still at the follower's starting point haven't met. So a sampler that never moves ends as unmet, and not as a perfect one.
+- Two equal chains haven't met while any coordinate is at the follower's starting value. So a sampler that never moves, even in just one coordinate, ends as unmet, and not as a perfect one. A tiny step size can't be used to hold a coordinate fixed.
 - An unmet pair stays in the biased means, with as much of its correction as it had reached.
 - A bad answer from the model fails the whole batch, and no pair is skipped. That's a NaN, a log density of positive infinity, a point or a quantity that isn't finite, a list of the wrong size, or a start where the density is zero.
 - A lag, a number of samples, pairs or dimensions, or a step limit below 1 is the caller's mistake, and panics. So does a negative number of steps, or a tolerance that isn't positive.

@@ -21,6 +21,8 @@ pub type Chains {
   pub readonly lag: Count,
   pub readonly time: Size,
 }
+  claim not @follower_start.is_empty() and @follower_start.all(x => x.is_finite())
+
   // The follower stays at its start until the lag is over, so the chains can't meet before then.
   claim match @follower {
     :apart(state) => @time > @lag or identical(state.point, @follower_start)
@@ -58,8 +60,9 @@ pub fn Chains.follower_point(self) -> [F64] {
   }
 }
 
-// The first time when the chains were at the same point, or none until then. The follower's start
-// doesn't count, or two chains that were stuck at one start would seem to need no warm-up.
+// The first time when the chains were at the same point, or none until then. A point that has a
+// coordinate of the follower's start doesn't count, or two chains that were stuck there would seem
+// to need no warm-up.
 pub fn Chains.meeting_time(self) -> Count? {
   if @follower is :met_at(time) { time } else { none }
 }
@@ -79,7 +82,7 @@ pub fn Chains.step(edit self) fails ModelError {
 
   // A meeting is noticed in the step where it happens, and chains that are stuck haven't met.
   claim if succeeds and (old self).meeting_time() is none {
-    if @are_equal() and not identical(@follower_point(), @follower_start) {
+    if @are_equal() and every i, start in @follower_start { @follower_point().get(i) != start } {
       @meeting_time() == @time
     } else {
       @meeting_time() is none
@@ -101,9 +104,14 @@ pub fn Chains.step(edit self) fails ModelError {
   @time += 1
   if @follower is :apart(follower)
       and is_same(follower.point, @leader.point)
-      and not is_same(follower.point, @follower_start) {
+      and has_left(@follower_start, follower.point) {
     @follower = :met_at(@time)
   }
+}
+
+// A step changes every coordinate, unless it's too small for one and is lost in rounding.
+fn has_left(start: [F64], point: [F64]) -> Bool {
+  every i, x in start { point.get(i) != x }
 }
 
 // Unlike ==, this tells 0 from -0, as the user's functions could.
