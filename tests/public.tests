@@ -2,7 +2,7 @@
 
 import json
 import meet { Batch, Chains, Model, ModelError, Proposal, ProposalError, Settings }
-import random
+import random { Rng }
 import ./helpers { normal_from }
 
 fn settings_with(take proposal: Proposal) -> Settings {
@@ -131,4 +131,14 @@ test "a sampler that never moves in one coordinate isn't called unbiased or warm
   batch = Batch.run(model, settings_with(:step_size(2.0)), 1, 100, step_limit: 200)
   expect batch.means() is :biased(_, 100)
   expect batch.warm_up_needed(0.01) fails :unmet_pairs(100)
+}
+
+fn far_to_either_side(edit rng: Rng) -> List<F64> {
+  [if rng.chance(0.5) { 1e10 } else { -1e10 }]
+}
+
+test "chains that are more steps apart than an F64 can count are unmet, and not the model's fault" {
+  model = Model { ..normal_from([0.0]), start: far_to_either_side }
+  batch = Batch.run(model, settings_with(:step_size(1e-300)), 1, 20, step_limit: 100)
+  expect batch.means() is :biased(_, 20)
 }
