@@ -136,6 +136,29 @@ test "equal chains take the same step" (seed: u32, x: i8, y: i8) {
   expect leader == follower
 }
 
+type Exponent = Int where -1074 <= it <= 1023
+
+// The follower is at 0, so that rounding hides none of its step.
+test "however far off the leader is, the follower takes its point or a step of the drawn length" (
+  seed: u32,
+  x: Exponent,
+  y: Exponent,
+) {
+  model = Model { ..normal_from([0.0, 0.0]), log_density: flat }
+  size = each(1e-150, 1e-10, 1.0, 1e150)
+  variance = size * size
+  proposal = each(Proposal.step_size(size), :covariance([[variance, 0.0], [0.0, variance]]))
+  var rng = random.new(seed)
+  var leader = state_at(model, [1.0.ldexp(x), (-1.0).ldexp(y)])
+  var follower = state_at(model, [0.0, 0.0])
+  draw = Draw(2, edit rng)
+  step(model, Scale(proposal, 2), edit leader, edit follower, draw)
+
+  taken = follower.point.map(by => by / size)
+  expect follower == leader
+    or math.dot(taken, taken).is_near(math.dot(draw.noise, draw.noise), 1e-9)
+}
+
 // A step with `chained_covariance`, in which each coordinate leans on the one before it.
 fn chained_step(dimensions: Size, edit rng: Rng) -> List<F64> {
   var step: List<F64> = [0.5 * rng.normal()]
