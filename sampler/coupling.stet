@@ -26,6 +26,9 @@ pub fn step(model: Model, scale: Scale, edit leader: State, edit follower: State
   if draw.log_height < log_ratio {
     // The point is copied. Working it out again from the follower would round it differently.
     if accepts(follower, proposed, draw.log_height - log_ratio) { follower = proposed }
+  } else if not gap_squared.is_finite() {
+    // The gap overflowed. Curves that far apart don't overlap, so the draw needs no mirroring.
+    metropolis.step(model, scale, edit follower, draw)
   } else {
     factor = 2.0 * along_gap / gap_squared
     mirrored = List.filled_by(gap.size, i => draw.noise[i] - factor * gap[i])
