@@ -97,3 +97,13 @@ test "quantities that can't be averaged are an error" {
   expect run_with(constant(_, 1e308)) fails ModelError.quantities_too_large
   expect run_with(positives) fails ModelError.uneven_quantities
 }
+
+fn inverse(point: [F64]) -> List<F64> { [1.0 / point[0]] }
+
+test "a quantity that isn't finite at the start is an error, even with a warm-up" {
+  model = Model { ..normal_from([0.0]), quantities: inverse }
+  for seed in 0..20 {
+    rng = random.new(seed)
+    expect run_pair(model, short(1, 2, 5), 1000, rng) fails ModelError.quantity_not_finite(_)
+  }
+}
