@@ -1,3 +1,5 @@
+import sim
+import tasks
 import ../tests/helpers { exponential_from, has_mean, mean_of, normal_from }
 
 type Few = Int where 1 <= it <= 12
@@ -105,5 +107,47 @@ test "a quantity that isn't finite at the start is an error, even with a warm-up
   for seed in 0..20 {
     rng = random.new(seed)
     expect run_pair(model, short(1, 2, 5), 1000, rng) fails ModelError.quantity_not_finite(_)
+  }
+}
+
+// What one of the model's functions does between `low` and `low + 1`.
+data Trap { is_in_density: Bool, low: F64, does_panic: Bool }
+
+fn Trap.answer(self, x: F64, usual: F64) -> F64 {
+  if not (@low <= x < @low + 1.0) { return usual }
+  if @does_panic { panic("the model was asked about the trap") }
+  F64.nan()
+}
+
+fn trapped_density(point: [F64], trap: Trap) -> F64 { trap.answer(point[0], -point[0].abs()) }
+fn trapped_quantity(point: [F64], trap: Trap) -> List<F64> { [trap.answer(point[0], point[0])] }
+
+fn run_past(trap: Trap, settings: Settings, seed: u32) -> Pair {
+  var model = normal_from([6.0])
+  if trap.is_in_density {
+    model.log_density = trapped_density(_, trap)
+  } else {
+    model.quantities = trapped_quantity(_, trap)
+  }
+
+  run_pair(model, settings, 100, random.new(seed))
+}
+
+// A panic can't be ignored, so it shows whether the run asks about the trap.
+test "a run fails just if the model gives it a NaN, whenever that is" (
+  seed: u32,
+  lag: Few,
+  first: Few,
+) {
+  sim.allow_panics(1)
+  settings = short(lag, first - 1, 3)
+  trap = Trap { is_in_density: each(true, false), low: F64(each(0..8)), does_panic: true }
+  quiet = Trap { ..trap, does_panic: false }
+  if tasks.isolated(() => run_past(trap, settings, seed)) succeeds {
+    expect run_past(quiet, settings, seed) succeeds
+  } else if trap.is_in_density {
+    expect run_past(quiet, settings, seed) fails ModelError.bad_density(_)
+  } else {
+    expect run_past(quiet, settings, seed) fails ModelError.quantity_not_finite(_)
   }
 }
