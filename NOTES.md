@@ -18,7 +18,7 @@
 - A step limit that leaves no room for the lag or the samples is refused before anything runs.
 - Two equal chains haven't met while any coordinate is at the follower's starting value. So a sampler that never moves, even in just one coordinate, ends as unmet, and not as a perfect one. A tiny step size can't be used to hold a coordinate fixed.
 - An unmet pair stays in the biased means, with as much of its correction as it had reached.
-- A bad answer from the model fails the whole batch, and no pair is skipped. That's a NaN, a log density of positive infinity, a point or a quantity that isn't finite, a list of the wrong size, or a start where the density is zero.
+- A bad answer from the model fails the whole batch, and no pair is skipped. That's a NaN, a log density of positive infinity, a point or a quantity that isn't finite, a list of the wrong size, or a start where the density is zero. The quantities have to be finite at the leader's start too, even if it's never sampled.
 - A lag, a number of samples, pairs or dimensions, or a step limit below 1 is the caller's mistake, and panics. So does a negative number of steps, or a tolerance that isn't positive.
 - One pair's standard error is infinite.
 - The warm-up bound isn't capped at 1.

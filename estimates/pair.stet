@@ -12,7 +12,7 @@
 import math { ExactSum }
 import random { Rng }
 import ../sampler/chains { Chains }
-import ../sampler/model { Count, Model, ModelError, quantities_at }
+import ../sampler/model { Count, Model, ModelError, count_quantities, quantities_at }
 import ../sampler/proposal { Proposal }
 
 // Any choice gives an unbiased estimate. A poor one gives a noisy one, or chains that are slow to
@@ -79,7 +79,7 @@ fn follow(model: Model, settings: Settings, step_limit: Count, edit chains: Chai
 
   claim if succeeds { has_finite_numbers(result) }
 
-  var totals = Totals(model.quantities(chains.leader_point()).size)
+  var totals = Totals(count_quantities(model, chains.leader_point()))
   loop {
     totals.add(model, settings, chains)
     is_done = chains.meeting_time() is not none and chains.time >= settings.last_sample()

@@ -68,9 +68,18 @@ pub fn state_at(model: Model, take point: List<F64>) -> State fails ModelError {
   State { point, log_density }
 }
 
+pub fn count_quantities(model: Model, point: [F64]) -> Size fails ModelError {
+  finite_quantities(model, point).size
+}
+
 pub fn quantities_at(model: Model, point: [F64], count: Size) -> List<F64> fails ModelError {
-  values = model.quantities(point)
+  values = finite_quantities(model, point)
   if values.size != count { fail :uneven_quantities }
+  values
+}
+
+fn finite_quantities(model: Model, point: [F64]) -> List<F64> fails ModelError {
+  values = model.quantities(point)
   if not values.all(x => x.is_finite()) { fail :quantity_not_finite(point) }
   values
 }
