@@ -60,6 +60,19 @@ pub fn run_pair(model: Model, settings: Settings, step_limit: Count, take rng: R
   // So what `follow` claims of the limit is about the caller's.
   claim before follow(step_limit: limit) { limit == step_limit }
 
+  // The pair is reported as it ended. Running a slow one again would bring the bias back.
+  claim Chains.new.calls.size <= 1 and follow.calls.size <= 1
+  claim if succeeds {
+    any follow returned pair { identical(pair, result) }
+  }
+
+  // It runs with the caller's settings and generator.
+  claim before Chains.new(proposal: proposal, lag: lag, rng: generator) {
+    identical(proposal, settings.proposal) and lag == settings.lag and identical(generator, rng)
+  }
+
+  claim before follow(settings: used) { identical(used, settings) }
+
   var chains = Chains(model, settings.proposal, settings.lag, rng)
   follow(model, settings, step_limit, edit chains)
 }
