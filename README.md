@@ -78,7 +78,7 @@ These are about calls that return. It isn't proved that a run succeeds, or that 
 
 **For your model too.** This code does call your `log_density`, `start` and `quantities`. The prover takes them as unknown functions, so these rest on nothing about the demo's model or any other.
 - Once two chains have met, they stay exactly equal. A meeting is recorded at the first step that leaves them at the same point, with no coordinate at the follower's starting value.
-- In a coupled step, the leading chain lands exactly where an uncoupled one would with the same random numbers.
+- In every step, the leading chain lands exactly where an uncoupled one would with the same random numbers.
 - A pair is reported as met just if its chains met. It never passes the step limit, and is reported as unmet only at the limit.
 - A run has as many pairs as you asked for, and pair i is the one that `random.stream(seed, i)` gives. It records the seed, the settings and the model's name that were used.
 - No run or merge makes a batch with a seed twice, more seeds than pairs, or a pair that met before its follower moved.

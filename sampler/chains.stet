@@ -69,8 +69,20 @@ pub fn Chains.meeting_time(self) -> Count? {
 
 spec fn Chains.are_equal(self) -> Bool { identical(@leader_point(), @follower_point()) }
 
+// Where an uncoupled chain would go from the leader's point, with the same generator.
+fn Chains.step_leader_alone(self) -> State fails ModelError {
+  var state = @leader, rng = copy @rng
+  metropolis.step(@model, @scale, edit state, Draw(@model.dimensions, edit rng))
+  state
+}
+
 pub fn Chains.step(edit self) fails ModelError {
   claim if succeeds { @time == old @time + 1 }
+
+  // Wherever the follower is, the leader lands where it would have alone.
+  claim if succeeds {
+    (old self).step_leader_alone() returns alone and identical(@leader, alone)
+  }
 
   // The follower waits for the leader to get ahead.
   claim if old @time < @lag and (old self).meeting_time() is none {
