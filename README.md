@@ -71,7 +71,7 @@ These are about calls that return. It isn't proved that a run succeeds, or that 
 
 **For any batch, whatever model it came from.** This code never calls your functions.
 - Means are called unbiased, and `warm_up_bound` answers, exactly when every pair met. Each of `means()` is worked out from one value of every pair, met or not.
-- `warm_up_bound` is worked out from every meeting time, the lag and the steps that you ask about, and from no other setting.
+- `warm_up_bound` averages the paper's term, `max(0, ceil((meeting time - lag - steps) / lag))`, over every pair. No other setting comes into it.
 - One step before `warm_up_needed`'s answer, that bound isn't within the tolerance. At the answer it is, or else every pair has met by then. It answers exactly when every pair met and there are enough of them for the tolerance.
 - A merge keeps every pair of both batches, and a refused merge changes nothing. It refuses a repeated seed, and seeds whose streams overlap by the formula in [seeds.stet](estimates/seeds.stet).
 - The whole-number weights in the correction and in the warm-up bound count what their definitions say.

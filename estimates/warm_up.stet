@@ -22,6 +22,12 @@ WarmUpError is Shown {
 }
 
 pub fn bound(meeting_times: [Count], lag: Count, steps: Size) -> Estimate {
+  // It's the mean of the paper's term for every pair.
+  claim identical(
+    result,
+    estimate_mean(meeting_times.map(time => F64(max(0, (time - lag - steps).ceil_div(lag))))),
+  )
+
   estimate_mean(meeting_times.map(time => F64(lags_still_apart(time, lag, steps))))
 }
 
