@@ -3,6 +3,8 @@
 ## Open questions
 - SPEC.md doesn't say which samplers "ordinary proposal settings" covers. We take it to mean random-walk Metropolis on real vectors, with normal steps.
 - "As often as possible" could be about the proposals or about the chains. We do both: in each step, no other coupling makes either more likely to coincide.
+- Should a batch whose chains barely moved be called unbiased? Today it is, if every pair met. With one fixed start at 3, a standard normal target and steps of 1e-6, 100 pairs usually all meet, and give about 2.999 ± 0.001. Only much larger batches see the slow pairs that would correct that. The alternative is to refuse a fixed start, or a batch that has too few pairs for its spread of meeting times, and either would refuse some good runs too.
+- Should a batch record how many pairs each seed ran, and its model's dimensions? Today it doesn't, so a merge can refuse seeds that only come close to overlapping, JSON isn't checked for overlapping seeds, and only the name and the number of quantities tell two models apart. Recording them would change the JSON.
 
 ## Rules that must always hold
 1. Each chain, looked at alone, behaves just as an uncoupled chain would.

@@ -48,7 +48,7 @@ By default it averages each coordinate. For anything else, such as a second mome
 | `warm_up_needed(tolerance)` | The fewest steps that bring that bound within the tolerance. A tolerance of 1/n needs at least n pairs |
 | `merge(other)` | Adds another batch's pairs |
 
-The two warm-up calls fail if a pair is unmet. To watch one pair step by step, use [`Chains`](sampler/chains.stet).
+The two warm-up calls fail if a pair is unmet. Past the slowest meeting, the bound is 0 ± 0, which only says that the error is too small for this many pairs to show. To watch one pair step by step, use [`Chains`](sampler/chains.stet).
 
 ### Several machines
 Give each machine its own seed, and have it send `json.encode(batch)`. Collect them with `batch.merge(json.decode<Batch>(sent))`, as the demo does. A merge fails if the model's name or the settings differ, if a seed is repeated, or if two seeds run some of the same pairs. Plain numbers such as 1, 2 and 3 make good seeds, and multiples of `0x9e3779b97f4a7c15` don't. Wait for every machine, since keeping only the quickest would favor pairs that met early.
@@ -64,7 +64,7 @@ Give each machine its own seed, and have it send `json.encode(batch)`. Collect t
 Poor settings make the estimates noisy or the pairs slow to meet, but add no bias. Run a small trial batch, set `lag` and `warm_up` to its `warm_up_needed(0.01)` and `samples` to ten times that, and then run with a new seed. A longer lag tends to tighten the warm-up bound.
 
 - **If a pair is unmet, raise the limit and keep the seed.** The pairs that met stay as they were. Trying seeds until every pair meets would bring the bias back.
-- **Spread the starts widely.** Unbiased means right on average over all seeds. If no chain in your batch finds some part of the target, neither the standard error nor the warm-up bound can show it.
+- **Spread the starts widely.** Unbiased means right on average over all seeds. If no chain in your batch finds some part of the target, neither the standard error nor the warm-up bound can show it. Chains that share one start and take steps that are far too small can all meet close to it, and their means are then called unbiased. With spread starts, they'd be reported as unmet.
 
 ## What's proved
 These are about calls that return. It isn't proved that a run succeeds, or that a pair ever meets.
@@ -79,7 +79,7 @@ These are about calls that return. It isn't proved that a run succeeds, or that 
 **For your model too.** This code does call your `log_density`, `start` and `quantities`. The prover takes them as unknown functions, so these rest on nothing about the demo's model or any other.
 - Once two chains have met, they stay exactly equal. A meeting is recorded at the first step that leaves them at the same point, with no coordinate at the follower's starting value.
 - In every step, the leading chain lands exactly where an uncoupled one would with the same random numbers.
-- A pair is reported as met just if its chains met. It never passes the step limit, and is reported as unmet only at the limit.
+- A pair is run once, with your settings, and is reported as met just if its chains met. It never passes the step limit, and is reported as unmet only at the limit.
 - A run has as many pairs as you asked for, and pair i is the one that `random.stream(seed, i)` gives. It records the seed, the settings and the model's name that were used.
 - No run or merge makes a batch with a seed twice, more seeds than pairs, or a pair that met before its follower moved.
 
@@ -106,9 +106,10 @@ fn run(model: Model, settings: Settings) -> Batch {
 
 ## What's only tested
 Everything about probability, and the floating-point arithmetic, which includes taking each average. These tests use the package's own targets, and not yours.
-- Each chain has an uncoupled chain's law, and in one step they meet as often as any coupling could make them. Both are compared with numerical integrals in one and two dimensions, and with a textbook sampler in six. The noise is tested in 40 dimensions, and its mirroring in up to 130.
-- The corrected means match known targets in up to five dimensions. A pair's estimate, met or not, matches a plain version that keeps whole paths. The standard errors cover the truth about as often as they should.
-- The warm-up bound follows the paper's formula, and never rises. It's above the true distance, which is worked out on a grid, and a chain really is within the tolerance after the warm-up that's said to be needed.
+- Each chain has an uncoupled chain's law, and in one step they meet as often as any coupling could make them. Both are compared with numerical integrals in one and two dimensions, and with a textbook sampler in six. The noise is tested in 40 dimensions, and its mirroring in up to 130. The follower's step is tested with the leader at any finite distance.
+- Equal chains that don't count as having met, since a coordinate is at its starting value, stay equal too.
+- The corrected means match known targets in up to five dimensions. A pair's estimate, met or not, matches a plain version that keeps whole paths. The standard errors cover the truth about as often as they should. Adding a large constant to a quantity moves its means by that constant, apart from their last few bits.
+- The warm-up bound never rises. It's above the true distance, which is worked out on a grid, and a chain really is within the tolerance after the warm-up that's said to be needed.
 - A run's streams differ, and `random.stream` follows the formula that a merge relies on. Seeds that are counted off, as 1, 2, 3, aren't refused.
 - A batch reads back exactly from JSON.
 
