@@ -1,10 +1,7 @@
 # Notes
 
 ## Open questions
-- SPEC.md doesn't say which samplers "ordinary proposal settings" covers. We take it to mean random-walk Metropolis on real vectors, with normal steps.
-- "As often as possible" could be about the proposals or about the chains. We do both: in each step, no other coupling makes either more likely to coincide.
-- Should a batch whose chains barely moved be called unbiased? Today it is, if every pair met. With one fixed start at 3, a standard normal target and steps of 1e-6, 100 pairs usually all meet, and give about 2.999 ± 0.001. Only much larger batches see the slow pairs that would correct that. The alternative is to refuse a fixed start, or a batch that has too few pairs for its spread of meeting times, and either would refuse some good runs too.
-- Should a batch record how many pairs each seed ran, and its model's dimensions? Today it doesn't, so a merge can refuse seeds that only come close to overlapping, JSON isn't checked for overlapping seeds, and only the name and the number of quantities tell two models apart. Recording them would change the JSON.
+None.
 
 ## Rules that must always hold
 1. Each chain, looked at alone, behaves just as an uncoupled chain would.
@@ -14,17 +11,31 @@
 5. A pair that reaches the step limit is reported as unmet, and no result that includes it is called unbiased.
 6. When I combine work from several machines, no pair is lost or counted twice.
 7. The warm-up bound doesn't understate the error that's left, apart from sampling noise.
+8. Tuning never biases a run: no chain whose results I average adapts as it goes, or reuses the tuning's random numbers.
+9. Tuning never calls my density more often than the budget allows, even when it fails.
+10. I never get settings from a trial that had an unmet pair, or a lag shorter than the warm-up that it found.
 
 ## Other rules
+- The only sampler is random-walk Metropolis on real vectors, with normal steps.
+- "As often as possible" covers both the proposals and the chains: in each step, no other coupling makes either more likely to coincide.
+- A batch is called unbiased if every pair met, even if its chains barely moved.
+- A batch doesn't record how many pairs each seed ran, or its model's dimensions. So JSON isn't checked for overlapping seeds, and only the name and the number of quantities tell two models apart.
 - The step limit counts the leader's steps, including the lag. A pair that meets on the last step that's allowed has met.
 - A step limit that leaves no room for the lag or the samples is refused before anything runs.
 - Two equal chains haven't met while any coordinate is at the follower's starting value. So a sampler that never moves, even in just one coordinate, ends as unmet, and not as a perfect one. A tiny step size can't be used to hold a coordinate fixed.
 - An unmet pair stays in the biased means, with as much of its correction as it had reached.
 - A bad answer from the model fails the whole batch, and no pair is skipped. That's a NaN, a log density of positive infinity, a point or a quantity that isn't finite, a list of the wrong size, or a start where the density is zero. The quantities have to be finite at the leader's start too, even if it's never sampled.
-- A lag, a number of samples, pairs or dimensions, or a step limit below 1 is the caller's mistake, and panics. So does a negative number of steps, or a tolerance that isn't positive.
+- A lag, a number of samples, pairs or dimensions, a step limit or a budget below 1 is the caller's mistake, and panics. So does a negative number of steps, or a tolerance that isn't positive.
 - One pair's standard error is infinite.
 - The warm-up bound isn't capped at 1.
 - A covariance matrix may be asymmetric by up to 1e-6 in a correlation, and its lower triangle is used.
 - Besides what README.md lists, a batch that's read from JSON is refused if it has no seeds, no pairs, or estimates of different sizes.
 - When a merge looks for seeds that run the same pairs, it supposes that each seed of a merged batch ran as many pairs as that whole batch has. So it may refuse two seeds that only come close to overlapping.
 - The order of merges doesn't change a mean or a bound, even in its last digit.
+- Tuning's trial pairs start from the model's own starts, with a proposal that no longer changes. A proposal of my own is checked as for a run, whatever the budget, and is kept exactly.
+- A trial has 200 pairs, or the fewest that the tolerance needs if that's more.
+- Tuned settings have the warm-up that the trial found, that as their lag (but at least 1), and ten times the lag as their samples. The step limit is the least that leaves room for the samples and is ten times the slowest meeting time or more.
+- The share accepted counts each trial leader's proposals from its start until its pair met.
+- Tuning doesn't begin work that it can't pay for, so it may run out of budget with calls to spare. The failure says whether it was still learning, had unmet trial pairs, or had no trial yet with a long enough lag. The last includes having had no trial at all.
+- Tuning checks the quantities at each trial leader's start and where each pair meets, and a bad one fails it.
+- The same inputs give the same tuning on any number of cores, and it reads back exactly from JSON.
