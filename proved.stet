@@ -16,7 +16,7 @@ pub fn step_both_ways(
   claim if succeeds { identical(result.0, result.1) }
 
   var coupled = start, uncoupled = start
-  coupling.step(model, scale, edit coupled, edit follower, draw)
-  metropolis.step(model, scale, edit uncoupled, draw)
+  _ = coupling.step(model, scale, edit coupled, edit follower, draw)
+  _ = metropolis.step(model, scale, edit uncoupled, draw)
   (coupled, uncoupled)
 }

@@ -20,6 +20,8 @@ pub type Chains {
   follower_start: List<F64>,
   pub readonly lag: Count,
   pub readonly time: Size,
+  pub readonly accepted: Size,       // How many of the leader's proposals were accepted.
+  pub readonly density_calls: Size,  // For both starts, and every step that succeeded.
 }
   claim not @follower_start.is_empty() and @follower_start.all(x => x.is_finite())
 
@@ -48,6 +50,8 @@ pub fn Chains.new(model: Model, proposal: Proposal, lag: Count, take rng: Rng) -
     follower_start: follower.point,
     lag,
     time: 0,
+    accepted: 0,
+    density_calls: 2,
   }
 }
 
@@ -72,7 +76,7 @@ spec fn Chains.are_equal(self) -> Bool { identical(@leader_point(), @follower_po
 // Where an uncoupled chain would go from the leader's point, with the same generator.
 fn Chains.step_leader_alone(self) -> State fails ModelError {
   var state = @leader, rng = copy @rng
-  metropolis.step(@model, @scale, edit state, Draw(@model.dimensions, edit rng))
+  _ = metropolis.step(@model, @scale, edit state, Draw(@model.dimensions, edit rng))
   state
 }
 
@@ -107,13 +111,15 @@ pub fn Chains.step(edit self) fails ModelError {
   }
 
   draw = Draw(@model.dimensions, edit @rng)
-  if @time >= @lag and edit @follower is :apart(follower) {
+  step = if @time >= @lag and edit @follower is :apart(follower) {
     coupling.step(@model, @scale, edit @leader, edit follower, draw)
   } else {
     metropolis.step(@model, @scale, edit @leader, draw)
   }
 
   @time += 1
+  @accepted += Int(step.is_accepted)
+  @density_calls += step.density_calls
   if @follower is :apart(follower)
       and is_same(follower.point, @leader.point)
       and has_left(@follower_start, follower.point) {

@@ -14,7 +14,7 @@ test "the leader's path is that of an uncoupled chain with the same generator" (
   var alone = copy chains.leader, rng = copy chains.rng
   for _ in 0..100 {
     chains.step()
-    metropolis.step(model, chains.scale, edit alone, Draw(2, edit rng))
+    _ = metropolis.step(model, chains.scale, edit alone, Draw(2, edit rng))
     expect chains.leader_point() == alone.point
   }
 }
@@ -84,6 +84,29 @@ test "chains that are still at the same start after the lag leave it together" (
 
   while chains.leader_point() == [1.0] { chains.step() }
   expect chains.meeting_time() == chains.time
+}
+
+test "a pair counts its leader's moves, and one call for each point that's tried" (
+  seed: u32,
+  lag: Lag,
+) {
+  model = scattered()
+  var chains = Chains(model, :step_size(1.5), lag, random.new(seed))
+  var moves = 0
+  expect chains.density_calls == 2
+  for time in 0..100 {
+    before = copy chains
+    chains.step()
+    if chains.leader_point() != before.leader_point() { moves += 1 }
+    expect chains.accepted == moves
+
+    calls = chains.density_calls - before.density_calls
+    if time < lag or chains.meeting_time() is not none {
+      expect calls == 1
+    } else if chains.follower_point() != before.follower_point() {
+      expect calls == 2 or chains.leader_point() == before.leader_point()
+    }
+  }
 }
 
 expect not is_same([0.0], [-0.0])

@@ -10,13 +10,19 @@
 // O'Leary and Jacob (2021), "Maximal couplings of the Metropolis-Hastings algorithm".
 
 import math
-import ./metropolis { Draw, accepts }
+import ./metropolis { Draw, Step, accepts }
 import ./model { Model, ModelError, State, state_at }
 import ./proposal { Scale }
 
-pub fn step(model: Model, scale: Scale, edit leader: State, edit follower: State, draw: Draw)
-    fails ModelError {
+pub fn step(
+  model: Model,
+  scale: Scale,
+  edit leader: State,
+  edit follower: State,
+  draw: Draw,
+) -> Step fails ModelError {
   proposed = state_at(model, scale.shifted(leader.point, draw.noise))
+  var density_calls = 1
   gap = scale.noise_between(follower.point, leader.point)
   along_gap = math.dot(draw.noise, gap)
   gap_squared = math.dot(gap, gap)
@@ -28,15 +34,17 @@ pub fn step(model: Model, scale: Scale, edit leader: State, edit follower: State
     if accepts(follower, proposed, draw.log_height - log_ratio) { follower = proposed }
   } else if not gap_squared.is_finite() {
     // The gap overflowed. Curves that far apart don't overlap, so the draw needs no mirroring.
-    metropolis.step(model, scale, edit follower, draw)
+    density_calls += metropolis.step(model, scale, edit follower, draw).density_calls
   } else {
     factor = 2.0 * along_gap / gap_squared
     mirrored = List.filled_by(gap.size, i => draw.noise[i] - factor * gap[i])
-    metropolis.step(model, scale, edit follower, Draw {
+    density_calls += metropolis.step(model, scale, edit follower, Draw {
       noise: mirrored,
       log_height: draw.log_height,
-    })
+    }).density_calls
   }
 
-  if accepts(leader, proposed, draw.log_height) { leader = proposed }
+  is_accepted = accepts(leader, proposed, draw.log_height)
+  if is_accepted { leader = proposed }
+  Step { is_accepted, density_calls }
 }

@@ -54,7 +54,7 @@ fn Case.landings(self) -> List<(List<F64>, List<F64>)> {
   var rng = random.new(1), landings = List<(List<F64>, List<F64>)>()
   for _ in 0..50_000 {
     var leader = state_at(@model, @leader), follower = state_at(@model, @follower)
-    step(@model, scale, edit leader, edit follower, Draw(@leader.size, edit rng))
+    _ = step(@model, scale, edit leader, edit follower, Draw(@leader.size, edit rng))
     landings.push((leader.point, follower.point))
   }
 
@@ -132,7 +132,7 @@ test "equal chains take the same step" (seed: u32, x: i8, y: i8) {
   case = in_a_plane()
   var rng = random.new(seed)
   var leader = state_at(case.model, [F64(x), F64(y)]), follower = copy leader
-  step(case.model, Scale(case.proposal, 2), edit leader, edit follower, Draw(2, edit rng))
+  _ = step(case.model, Scale(case.proposal, 2), edit leader, edit follower, Draw(2, edit rng))
   expect leader == follower
 }
 
@@ -152,7 +152,7 @@ test "however far off the leader is, the follower takes its point or a step of t
   var leader = state_at(model, [1.0.ldexp(x), (-1.0).ldexp(y)])
   var follower = state_at(model, [0.0, 0.0])
   draw = Draw(2, edit rng)
-  step(model, Scale(proposal, 2), edit leader, edit follower, draw)
+  _ = step(model, Scale(proposal, 2), edit leader, edit follower, draw)
 
   taken = follower.point.map(by => by / size)
   expect follower == leader
@@ -250,7 +250,7 @@ test "in any dimension, the follower proposes the leader's point if it can, or i
     y = plus(x, gap)
     draw = Draw(dimensions, edit rng)
     var leader = state_at(model, x), follower = state_at(model, y)
-    step(model, scale, edit leader, edit follower, draw)
+    _ = step(model, scale, edit leader, edit follower, draw)
 
     own = chained_log_density(minus(leader.point, x))
     other = chained_log_density(minus(leader.point, y))

@@ -13,9 +13,14 @@ pub fn Draw.new(dimensions: Size, edit rng: Rng) -> Draw {
   Draw { noise, log_height: rng.float().ln() }
 }
 
-pub fn step(model: Model, scale: Scale, edit state: State, draw: Draw) fails ModelError {
+// What a step did. If it moved two chains, `is_accepted` is about the leader's proposal.
+pub data Step { is_accepted: Bool, density_calls: Int where 1 <= it <= 2 }
+
+pub fn step(model: Model, scale: Scale, edit state: State, draw: Draw) -> Step fails ModelError {
   proposed = state_at(model, scale.shifted(state.point, draw.noise))
-  if accepts(state, proposed, draw.log_height) { state = proposed }
+  is_accepted = accepts(state, proposed, draw.log_height)
+  if is_accepted { state = proposed }
+  Step { is_accepted, density_calls: 1 }
 }
 
 pub fn accepts(current: State, proposed: State, log_height: F64) -> Bool {

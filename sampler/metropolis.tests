@@ -7,7 +7,7 @@ fn final_points(model: Model) -> List<F64> {
   var rng = random.new(1), points = List<F64>()
   for _ in 0..3000 {
     var state = draw_start(model, edit rng)
-    for _ in 0..100 { step(model, scale, edit state, Draw(1, edit rng)) }
+    for _ in 0..100 { _ = step(model, scale, edit state, Draw(1, edit rng)) }
     points.push(state.point[0])
   }
 
