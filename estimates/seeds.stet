@@ -39,6 +39,12 @@ pub fn share_pairs(first: Int, first_pairs: Count, second: Int, second_pairs: Co
   starts_within(first, second, second_pairs) or starts_within(second, first, first_pairs)
 }
 
+// Any number would do that nobody's seeds are likely to differ by. This is "tuning!!" in ASCII.
+const tuning_offset: u64 = 0x7475_6e69_6e67_2121
+
+// The seed whose streams tuning draws from, so that the caller's own is left for their runs.
+pub fn tuning_seed(seed: Int) -> Int { Int.wrap(u64.wrap(seed) +% tuning_offset) }
+
 // Whether this seed's first pair is one of the other's.
 fn starts_within(seed: Int, other: Int, other_pairs: Count) -> Bool {
   count = increments(seed, other)

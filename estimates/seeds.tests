@@ -40,3 +40,16 @@ test "seeds that are counted off share nothing, even in runs of a trillion pairs
   trillion = 1_000_000_000_000
   for seed in 1..=100_000 { expect not share_pairs(0, trillion, seed, trillion) }
 }
+
+test "tuning shares nothing with runs of a billion pairs whose seeds are near its own" (seed: i32) {
+  billion = 1_000_000_000
+  for step in -1000..=1000 {
+    for other in [
+      Int(seed) + step,
+      after_increments(seed, step),
+      Int(seed) ^ (1 << step.floor_mod(63)),
+    ] {
+      expect not share_pairs(tuning_seed(seed), billion, other, billion)
+    }
+  }
+}

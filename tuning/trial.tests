@@ -1,0 +1,78 @@
+import ./budget { OutOfBudget }
+import ../sampler/model { ModelError }
+import ../tests/helpers { normal_from }
+
+type Few = Int where 1 <= it <= 12
+
+const steps: Proposal = :step_size(2.0)
+
+// The trial's pairs, run one after another with no budget.
+fn plain_pairs(model: Model, lag: Count, pairs: Count, seed: Int) -> List<Chains> {
+  var all = List<Chains>()
+  for index in 0..pairs {
+    var chains = Chains(model, steps, lag, random.stream(seed, index))
+    while chains.meeting_time() is none { chains.step() }
+    all.push(chains)
+  }
+
+  all
+}
+
+test "a trial reports what its pairs do alone, however the budget is shared out" (
+  seed: Int,
+  lag: Few,
+  pairs: Few,
+) {
+  model = normal_from([4.0])
+  plain = plain_pairs(model, lag, pairs, seed)
+  calls = plain.sum(chains => Int(chains.density_calls))
+  var budget = Budget(each(calls + 2 * pairs, Int.max_value()))
+  trial = Trial.run(model, steps, lag, pairs, seed, edit budget)
+  expect trial.lag == lag and budget.spent == calls
+  expect trial.meeting_times == plain.filter_map(chains => chains.meeting_time())
+  expect trial.share_accepted
+    == F64(plain.sum(chains => Int(chains.accepted))) / F64(trial.meeting_times.sum())
+}
+
+test "there's no trial if the budget can't pay for every pair to meet" (seed: Int, pairs: Few) {
+  model = normal_from([4.0])
+  calls = plain_pairs(model, 3, pairs, seed).sum(chains => Int(chains.density_calls))
+  for limit in [1, 2 * pairs - 1, 2 * pairs, calls / 2, calls - 1] {
+    var budget = Budget(limit)
+    expect Trial.run(model, steps, 3, pairs, seed, edit budget) fails OutOfBudget { .. }
+  }
+}
+
+fn on_either_hill(edit rng: random.Rng) -> List<F64> {
+  [rng.normal() + if rng.chance(0.5) { 100.0 } else { -100.0 }]
+}
+
+fn two_far_hills(point: [F64]) -> F64 { -(point[0].abs() - 100.0).powi(2) / 2.0 }
+
+test "the failure counts the pairs that are stuck on different hills" {
+  model = Model { ..normal_from([0.0]), log_density: two_far_hills, start: on_either_hill }
+  stuck = List
+    .filled_by(40, index => Chains(model, steps, 1, random.stream(1, index)))
+    .count(chains => chains.leader_point()[0] * chains.follower_point()[0] < 0.0)
+
+  var budget = Budget(10_000)
+  _ = Trial.run(model, steps, 1, 40, 1, edit budget) catch OutOfBudget(failure) {
+    expect failure.shortfall == :unmet_pairs(stuck) and 10 < stuck < 30
+    expect 10_000 - 2 * stuck < failure.density_calls <= 10_000
+    return
+  }
+
+  panic("the trial should have run out of budget")
+}
+
+fn logs(point: [F64]) -> List<F64> { point.map(x => x.ln()) }
+fn positives(point: [F64]) -> List<F64> { point.filter(x => x > 0.0) }
+
+test "bad quantities fail a trial, at the start or in the target" {
+  var budget = Budget(100_000)
+  model = Model { ..normal_from([each(0.0, 1.0)]), quantities: logs }
+  expect Trial.run(model, steps, 5, 50, 1, edit budget) fails ModelError.quantity_not_finite(_)
+
+  uneven = Model { ..model, quantities: positives }
+  expect Trial.run(uneven, steps, 5, 50, 1, edit budget) fails ModelError.uneven_quantities
+}
