@@ -10,6 +10,8 @@ import ./estimates/warm_up
 import ./sampler/chains
 import ./sampler/model
 import ./sampler/proposal
+import ./tuning/budget
+import ./tuning/tuning
 
 pub type Count = model.Count
 
@@ -27,3 +29,6 @@ pub type Estimate = estimate.Estimate
 pub type StepLimitTooLow = batch.StepLimitTooLow
 pub type WarmUpError = warm_up.WarmUpError
 pub type MergeError = batch.MergeError
+pub type Tuning = tuning.Tuning
+pub type OutOfBudget = budget.OutOfBudget
+pub type Shortfall = budget.Shortfall
