@@ -3,6 +3,7 @@
 import parallel
 import random
 import ./budget { Budget }
+import ./learn { walker_count }
 import ../sampler/chains { Chains }
 import ../sampler/model { Count, Model, count_quantities, quantities_at }
 import ../sampler/proposal { Proposal }
@@ -10,8 +11,8 @@ import ../sampler/proposal { Proposal }
 // There's only a Trial once all of its pairs have met.
 pub data Trial { lag: Count, meeting_times: List<Count>, share_accepted: F64 }
 
-// Pair i draws from `random.stream(seed, i)`. The only step limit is the budget's. A slow pair is
-// never dropped or run again, since that would make the warm-up look shorter than it is.
+// The only step limit is the budget's. A slow pair is never dropped or run again, since that would
+// make the warm-up look shorter than it is.
 pub fn Trial.run(
   model: Model,
   proposal: Proposal,
@@ -22,8 +23,9 @@ pub fn Trial.run(
 ) -> Trial {
   if budget.left() < 2 * pairs { fail budget.ran_out(:no_long_enough_lag) }
   budget.spend(2 * pairs)
-  var all =
-    parallel.filled_by(pairs, index => { Chains(model, proposal, lag, random.stream(seed, index)) })
+  var all = parallel.filled_by(pairs, index => {
+    Chains(model, proposal, lag, random.stream(seed, walker_count + index))
+  })
 
   quantities = count_quantities(model, all[0].leader_point())
   check_quantities(model, all, quantities)

@@ -10,7 +10,7 @@ const steps: Proposal = :step_size(2.0)
 fn plain_pairs(model: Model, lag: Count, pairs: Count, seed: Int) -> List<Chains> {
   var all = List<Chains>()
   for index in 0..pairs {
-    var chains = Chains(model, steps, lag, random.stream(seed, index))
+    var chains = Chains(model, steps, lag, random.stream(seed, walker_count + index))
     while chains.meeting_time() is none { chains.step() }
     all.push(chains)
   }
@@ -52,7 +52,7 @@ fn two_far_hills(point: [F64]) -> F64 { -(point[0].abs() - 100.0).powi(2) / 2.0 
 test "the failure counts the pairs that are stuck on different hills" {
   model = Model { ..normal_from([0.0]), log_density: two_far_hills, start: on_either_hill }
   stuck = List
-    .filled_by(40, index => Chains(model, steps, 1, random.stream(1, index)))
+    .filled_by(40, index => Chains(model, steps, 1, random.stream(1, walker_count + index)))
     .count(chains => chains.leader_point()[0] * chains.follower_point()[0] < 0.0)
 
   var budget = Budget(10_000)

@@ -2,6 +2,7 @@
 
 import json { Json }
 import ./budget { Budget, OutOfBudget }
+import ./learn { learn }
 import ./trial { Trial }
 import ../estimates/pair { Settings }
 import ../estimates/seeds { tuning_seed }
@@ -33,20 +34,21 @@ pub type Tuning {
 pub Tuning is Json
 pub Tuning is Equal
 
-// Calls the log density at most `budget` times. The same arguments give the same result on any
-// number of cores, and a run may use the same seed.
+// Learns a proposal unless it's given one, and calls the log density at most `budget` times. The
+// same arguments give the same result on any number of cores, and a run may use the same seed.
 pub fn Tuning.run(
   model: Model,
   seed: Int,
   budget: Int,
   tolerance: F64 = 0.01,
-  proposal: Proposal,
+  proposal: Proposal? = none,
 ) -> Tuning fails ModelError | ProposalError | OutOfBudget {
   require budget >= 1, tolerance > 0.0
 
   var calls = Budget(budget)
-  _ = Scale(proposal, model.dimensions)
-  try_longer_lags(model, proposal, tolerance, tuning_seed(seed), edit calls)
+  chosen = proposal else learn(model, tuning_seed(seed), edit calls)
+  _ = Scale(chosen, model.dimensions)
+  try_longer_lags(model, chosen, tolerance, tuning_seed(seed), edit calls)
 }
 
 // Each trial has the same streams, so a start that made one slow isn't missing from the next.
