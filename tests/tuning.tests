@@ -1,7 +1,7 @@
 // Tuning, as the package's users see it.
 
 import json
-import meet { Batch, Model, ModelError, OutOfBudget, Proposal, ProposalError, Tuning }
+import meet { Batch, Estimate, Model, ModelError, OutOfBudget, Proposal, ProposalError, Tuning }
 import random { Rng }
 import ./helpers { mean_of, normal_from }
 
@@ -136,4 +136,170 @@ test "a saved tuning keeps its meaning, and one that breaks tuning's rules is re
   )
 
   expect saved_with(before, after) fails json.Error { .. }
+}
+
+// Coordinate i is uniform within `reaches[i]` of the center.
+fn uniform_start(edit rng: Rng, center: F64, reaches: [F64]) -> List<F64> {
+  reaches.map(reach => center + reach * (2.0 * rng.float() - 1.0))
+}
+
+fn far_normal() -> Model {
+  Model { ..normal_from([0.0]), start: uniform_start(_, 20.0, [5.0]) }
+}
+
+fn run_with(model: Model, tuning: Tuning, seed: Int) -> Batch {
+  Batch.run(model, tuning.settings, seed, pairs: 1000, step_limit: tuning.step_limit)
+}
+
+fn unbiased_means(batch: Batch) -> List<Estimate> {
+  :unbiased(means) = batch.means() else panic("every pair should have met")
+  means
+}
+
+fn is_right(estimate: Estimate, truth: F64) -> Bool {
+  estimate.mean.is_near(truth, 4.0 * estimate.standard_error)
+}
+
+test "a normal target is tuned from starts that are far away" {
+  (model, seed) = (far_normal(), each(1..=5))
+  tuning = Tuning.run(model, seed, budget)
+  expect_settings_from_trial(tuning, 0.01)
+  expect tuning.settings.lag == tuning.settings.warm_up <= 80
+  expect is_right(unbiased_means(run_with(model, tuning, seed))[0], 0.0)
+
+  strict = Tuning.run(model, seed, budget, tolerance: 0.001)
+  expect_settings_from_trial(strict, 0.001)
+  expect strict.meeting_times.size >= 1000
+}
+
+fn narrow_and_wide(point: [F64]) -> F64 {
+  -((point[0] / 0.001).powi(2) + (point[1] / 1000.0).powi(2)) / 2.0
+}
+
+fn squares(point: [F64]) -> List<F64> { point.map(x => x * x) }
+
+test "scales that differ by a factor of a million are learned" {
+  model = Model {
+    name: "narrow and wide",
+    dimensions: 2,
+    log_density: narrow_and_wide,
+    start: uniform_start(_, 0.0, [0.005, 5000.0]),
+    quantities: squares,
+  }
+
+  seed = each(1..=5)
+  tuning = Tuning.run(model, seed, budget)
+  expect tuning.settings.warm_up <= 60
+  means = unbiased_means(run_with(model, tuning, seed))
+  expect is_right(means[0], 0.000_001) and is_right(means[1], 1_000_000.0)
+}
+
+fn ridge(point: [F64]) -> F64 {
+  -(point[0].powi(2) + (point[1] - 0.999 * point[0]).powi(2) / (1.0 - 0.999 * 0.999)) / 2.0
+}
+
+fn product(point: [F64]) -> List<F64> { [point[0] * point[1]] }
+
+test "a correlation of 0.999 is learned, and other machines' batches merge with the run" {
+  set_time_limit(120s)
+  model = Model {
+    name: "ridge",
+    dimensions: 2,
+    log_density: ridge,
+    start: uniform_start(_, 0.0, [2.0, 2.0]),
+    quantities: product,
+  }
+
+  seed = each(1..=5)
+  tuning = Tuning.run(model, seed, budget)
+  expect tuning.settings.warm_up <= 250
+  var batch = run_with(model, tuning, seed)
+  expect is_right(unbiased_means(batch)[0], 0.999)
+
+  received = json.decode<Tuning>(json.encode(tuning))
+  expect received == tuning
+  for other in [11, 12] { batch.merge(run_with(model, received, other)) }
+  expect batch.pairs.size == 3000
+}
+
+// The coordinates are mu, the log of tau and the eight effects.
+fn eight_schools(point: [F64]) -> F64 {
+  results = [28.0, 8.0, -3.0, 7.0, -1.0, 1.0, 18.0, 12.0]
+  errors = [15.0, 10.0, 16.0, 11.0, 9.0, 11.0, 10.0, 18.0]
+  (mu, tau) = (point[0], point[1].exp())
+  var total = -(mu / 5.0).powi(2) / 2.0 - (tau / 5.0).powi(2).log1p() + point[1]
+  for i, effect in point[2..] {
+    total -= (effect.powi(2) + ((results[i] - mu - tau * effect) / errors[i]).powi(2)) / 2.0
+  }
+
+  total
+}
+
+fn first_coordinate(point: [F64]) -> List<F64> { [point[0]] }
+
+test "the eight schools are tuned in ten dimensions" {
+  set_time_limit(120s)
+  model = Model {
+    name: "eight schools",
+    dimensions: 10,
+    log_density: eight_schools,
+    start: uniform_start(_, 0.0, List.filled(10, 2.0)),
+    quantities: first_coordinate,
+  }
+
+  seed = each(1..=5)
+  tuning = Tuning.run(model, seed, budget)
+  expect tuning.settings.warm_up <= 350
+  expect 4.3 < unbiased_means(run_with(model, tuning, seed))[0].mean < 4.5
+}
+
+fn failure_with(model: Model, seed: Int, calls: Int) -> OutOfBudget {
+  _ = Tuning.run(model, seed, calls) catch OutOfBudget(failure) { return failure }
+  panic("tuning should have run out of budget")
+}
+
+test "a tiny budget runs out while tuning is still learning" {
+  calls = each(1, 100)
+  failure = failure_with(far_normal(), each(1..=5), calls)
+  expect failure.shortfall == :still_learning and failure.density_calls <= calls
+  expect "{failure}".ends_with("density calls, while it was still learning a proposal")
+}
+
+test "every budget gives settings that follow the rules, or says what was missing" {
+  var endings = Set<Text>()
+  for calls in 1000..60_000 by 500 {
+    tuning = Tuning.run(far_normal(), 1, calls) catch OutOfBudget(failure) {
+      expect failure.density_calls <= calls
+      endings.add(match failure.shortfall {
+        :still_learning => "learning"
+        :unmet_pairs(_) => "unmet"
+        :no_long_enough_lag => "lag"
+      })
+
+      continue
+    }
+
+    expect_settings_from_trial(tuning, 0.01)
+    expect tuning.density_calls <= calls
+    endings.add("settings")
+  }
+
+  expect endings == Set.of(["learning", "unmet", "lag", "settings"])
+}
+
+test "a budget that's more than enough changes nothing" (seed: Int) {
+  expect Tuning.run(far_normal(), seed, Int.max_value()) == Tuning.run(far_normal(), seed, 100_000)
+}
+
+fn forgets_its_edge(point: [F64]) -> F64 { point[0].ln() - point[0] }
+
+test "a NaN fails tuning as it fails a run, whether or not it's learning" {
+  model = Model { ..normal_from([1.0]), log_density: forgets_its_edge }
+  proposal: Proposal? = each(none, Proposal.step_size(2.0))
+  _ = Tuning.run(model, each(1..=5), budget, proposal: proposal) catch ModelError(error) {
+    expect error is :bad_density([x]) and x < 0.0
+    return
+  }
+
+  panic("tuning should have failed")
 }
