@@ -72,7 +72,10 @@ fn try_longer_lags(
     // A longer lag tends to find a longer warm-up, so this leaves a margin. If the budget is short,
     // it keeps half for after the lag.
     longer = min(warm_up + warm_up / 2, budget.left() / pairs / 2)
-    if longer <= lag { fail budget.ran_out(:no_long_enough_lag) }
+
+    // A trial with under half of that warm-up would hardly ever count, and running out of budget in
+    // it would blame its pairs.
+    if longer <= max(lag, warm_up / 2) { fail budget.ran_out(:no_long_enough_lag) }
     lag = longer
   }
 }
