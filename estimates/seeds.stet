@@ -43,7 +43,14 @@ pub fn share_pairs(first: Int, first_pairs: Count, second: Int, second_pairs: Co
 const tuning_offset: u64 = 0x7475_6e69_6e67_2121
 
 // The seed whose streams tuning draws from, so that the caller's own is left for their runs.
-pub fn tuning_seed(seed: Int) -> Int { Int.wrap(u64.wrap(seed) +% tuning_offset) }
+pub fn tuning_seed(seed: Int) -> Int {
+  // No run with the same seed has a generator of tuning's, however many either uses.
+  claim every pairs: Count {
+    every streams: Count { not share_pairs(seed, pairs, result, streams) }
+  }
+
+  Int.wrap(u64.wrap(seed) +% tuning_offset)
+}
 
 // Whether this seed's first pair is one of the other's.
 fn starts_within(seed: Int, other: Int, other_pairs: Count) -> Bool {

@@ -3,7 +3,7 @@
 import random { Rng }
 import ./coupling
 import ./metropolis { Draw }
-import ./model { Count, Model, ModelError, State, draw_start }
+import ./model { Count, Model, ModelError, State, draw_start, state_at }
 import ./proposal { Proposal, ProposalError, Scale }
 
 // After the chains meet there's only one state, so they can't part, and a step costs half as much.
@@ -37,6 +37,10 @@ pub fn Chains.new(model: Model, proposal: Proposal, lag: Count, take rng: Rng) -
   claim if succeeds {
     result.time == 0 and result.lag == lag and result.meeting_time() is none
   }
+
+  // The model's log density is only ever called by `state_at`.
+  claim state_at.calls.size <= 2
+  claim if succeeds { result.density_calls == state_at.calls.size }
 
   scale = Scale(proposal, model.dimensions)
   leader = draw_start(model, edit rng)
@@ -82,6 +86,10 @@ fn Chains.step_leader_alone(self) -> State fails ModelError {
 
 pub fn Chains.step(edit self) fails ModelError {
   claim if succeeds { @time == old @time + 1 }
+
+  // Every call of the log density is counted.
+  claim state_at.calls.size <= 2
+  claim if succeeds { @density_calls == old @density_calls + state_at.calls.size }
 
   // Wherever the follower is, the leader lands where it would have alone.
   claim if succeeds {

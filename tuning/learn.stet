@@ -9,7 +9,7 @@ import random { Rng }
 import ./budget { Budget }
 import ./shape { Shape }
 import ../sampler/metropolis { Draw }
-import ../sampler/model { Count, Model, State, draw_start }
+import ../sampler/model { Count, Model, State, draw_start, state_at }
 import ../sampler/proposal { Proposal, Scale }
 
 // These chains have the first streams of tuning's seed, and the trials have the rest.
@@ -92,6 +92,10 @@ fn walk_all(
 }
 
 fn walk(model: Model, scale: Scale, steps: Count, take walker: Walker) -> Walk {
+  // It makes just the density calls that were paid for.
+  claim state_at.calls.size <= steps
+  claim if succeeds { state_at.calls.size == steps }
+
   // Neighboring points add little, so a longer walk spaces them out and needs no more memory.
   spacing = steps.ceil_div(8 * first_points(model))
   var points = List<List<F64>>(), accepted = 0

@@ -5,11 +5,12 @@ import random
 import ./budget { Budget }
 import ./learn { walker_count }
 import ../sampler/chains { Chains }
-import ../sampler/model { Count, Model, count_quantities, quantities_at }
+import ../sampler/model { Count, Model, count_quantities, quantities_at, state_at }
 import ../sampler/proposal { Proposal }
 
 // There's only a Trial once all of its pairs have met.
 pub data Trial { lag: Count, meeting_times: List<Count>, share_accepted: F64 }
+  where every time in meeting_times { lag < time }
 
 // The only step limit is the budget's. A slow pair is never dropped or run again, since that would
 // make the warm-up look shorter than it is.
@@ -21,6 +22,9 @@ pub fn Trial.run(
   seed: Int,
   edit budget: Budget,
 ) -> Trial {
+  // There's a meeting time for every pair, so none is unmet.
+  claim if succeeds { result.lag == lag and result.meeting_times.size == pairs }
+
   if budget.left() < 2 * pairs { fail budget.ran_out(:no_long_enough_lag) }
   budget.spend(2 * pairs)
   var all = parallel.filled_by(pairs, index => {
@@ -54,6 +58,11 @@ const most_calls_in_a_step = 2
 
 // Steps until the chains meet or the allowance is used up, and returns how many calls that took.
 fn advance(edit chains: Chains, allowance: Int) -> Int {
+  require allowance >= 0
+
+  claim state_at.calls.size <= allowance
+  claim if succeeds { result == state_at.calls.size }
+
   before = chains.density_calls
   while chains.meeting_time() is none
       and chains.density_calls - before + most_calls_in_a_step <= allowance {

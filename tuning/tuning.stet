@@ -6,7 +6,7 @@ import ./learn { learn }
 import ./trial { Trial }
 import ../estimates/pair { Settings }
 import ../estimates/seeds { tuning_seed }
-import ../estimates/warm_up { steps_needed }
+import ../estimates/warm_up { bound, steps_needed }
 import ../sampler/model { Count, Model, ModelError }
 import ../sampler/proposal { Proposal, ProposalError, Scale, is_usable }
 
@@ -45,6 +45,33 @@ pub fn Tuning.run(
 ) -> Tuning fails ModelError | ProposalError | OutOfBudget {
   require budget >= 1, tolerance > 0.0
 
+  claim if succeeds { result.density_calls <= budget }
+  claim if succeeds and proposal is some(own) { identical(result.settings.proposal, own) }
+
+  // The warm-up is what a batch with the trial's lag and meeting times would say is needed.
+  claim if succeeds {
+    result.settings.warm_up == steps_needed(result.meeting_times, result.trial_lag, tolerance)
+  }
+
+  // Whatever that rule is, the trial's bound is within the tolerance by then.
+  claim if succeeds {
+    bound(result.meeting_times, result.trial_lag, result.settings.warm_up).mean <= tolerance
+  }
+
+  // What's reported is all of a trial that really ran, with the proposal that the settings have.
+  claim if succeeds {
+    any Trial.run(proposal: used, lag: lag, pairs: pairs) returned trial {
+      identical(used, result.settings.proposal)
+        and lag == result.trial_lag
+        and trial.meeting_times == result.meeting_times
+        and pairs == result.meeting_times.size
+    }
+  }
+
+  // Neither part of tuning is given the seed that the caller's runs will have.
+  claim before learn(seed: used) { used == tuning_seed(seed) }
+  claim before Trial.run(seed: used) { used == tuning_seed(seed) }
+
   var calls = Budget(budget)
   chosen = proposal else learn(model, tuning_seed(seed), edit calls)
   _ = Scale(chosen, model.dimensions)
@@ -59,6 +86,8 @@ fn try_longer_lags(
   seed: Int,
   edit budget: Budget,
 ) -> Tuning {
+  proved require is_usable(proposal)
+
   pairs = pairs_needed(tolerance) else fail budget.ran_out(:no_long_enough_lag)
   var lag: Count = 1
   loop {
@@ -90,6 +119,9 @@ fn pairs_needed(tolerance: F64) -> Count? {
 }
 
 fn from_trial(take trial: Trial, proposal: Proposal, warm_up: Size, density_calls: Int) -> Tuning {
+  proved require is_usable(proposal) and warm_up <= trial.lag
+  proved require trial.meeting_times.size >= fewest_pairs
+
   lag = max(warm_up, 1)
   settings = Settings { proposal, lag, warm_up, samples: 10 * lag }
   slowest = trial.meeting_times.max() else panic("a trial has at least one pair")
