@@ -37,5 +37,6 @@ None.
 - Tuned settings have the warm-up that the trial found, that as their lag (but at least 1), and ten times the lag as their samples. The step limit is the least that leaves room for the samples and is ten times the slowest meeting time or more.
 - The share accepted counts each trial leader's proposals from its start until its pair met.
 - Tuning doesn't begin work that it can't pay for, so it may run out of budget with calls to spare. The failure says whether it was still learning, had unmet trial pairs, or had no trial yet with a long enough lag. The last includes having had no trial at all.
+- If the budget is short, tuning tries a shorter lag than it otherwise would, so the settings can depend on the budget.
 - Tuning checks the quantities at each trial leader's start and where each pair meets, and a bad one fails it.
 - The same inputs give the same tuning on any number of cores, and it reads back exactly from JSON.

@@ -3,10 +3,10 @@
 A Markov chain remembers where it started, so an average of many short runs can be confidently wrong. The Stet package `meet` runs random-walk Metropolis chains in pairs, one lagging the other, on shared randomness that makes them coincide. What they do before they meet is a correction that removes the start-up bias. How long they take shows how much warm-up an ordinary chain needs.
 
 ## Using it
-Add this folder to your project with `stet add DIR local/meet`. Then bring a log density and a way to start:
+Add this folder to your project with `stet add DIR local/meet`. Then bring a log density and a way to start, and let tuning choose the settings:
 
 ```stet
-import local/meet { Batch, Model, Settings }
+import local/meet { Batch, Model, Tuning }
 import random { Rng }
 
 // A normal target with a mean of 3, and chains that start far from it.
@@ -15,28 +15,55 @@ fn start(edit rng: Rng) -> List<F64> { [20.0 + 5.0 * rng.normal()] }
 
 fn main() {
   model = Model { name: "normal", dimensions: 1, log_density, start }
-  settings = Settings { proposal: :step_size(2.0), lag: 50, warm_up: 10, samples: 200 }
-  batch = Batch.run(model, settings, seed: 1, pairs: 1000, step_limit: 100_000)
+  tuning = Tuning.run(model, seed: 1, budget: 5_000_000)
+  Console.print("warm-up: {tuning.settings.warm_up} steps, found in {tuning.density_calls} calls")
 
+  batch = Batch.run(model, tuning.settings, seed: 1, pairs: 1000, step_limit: tuning.step_limit)
   match batch.means() {
     :unbiased(means) => {
       Console.print("mean: {means[0].mean.to_fixed(3)} ± {means[0].standard_error.to_fixed(3)}")
-      Console.print("uncorrected: {batch.uncorrected_means()[0].mean.to_fixed(3)}")
-      Console.print("warm-up needed: {batch.warm_up_needed(0.01)} steps")
     }
     :biased(_, unmet) => Console.print("{unmet} pairs didn't meet, so raise the step limit")
   }
 }
 ```
 ```text
-mean: 2.971 ± 0.022
-uncorrected: 3.442
-warm-up needed: 45 steps
+warm-up: 39 steps, found in 34716 calls
+mean: 3.001 ± 0.003
 ```
 
 By default it averages each coordinate. For anything else, such as a second moment or an event's probability, give the model a `quantities` function. To pass your data to any of the three, write it as in `log_density: log_posterior(_, measurements)`. Outside the target's support, return `-F64.infinity()`.
 
-[demo/main.stet](demo/main.stet) is a longer example, on a target with two hills. Build it with `stet build demo/main.stet -o tmp/demo`.
+### Tuning
+The `budget` is the most calls of your log density that tuning may make. You can also give a `tolerance` for the warm-up, which is 0.01 otherwise, and a `proposal` of your own, which is kept exactly. A run can use the same seed, since tuning has its own random numbers.
+
+Tuning first learns a proposal from the spread of a few chains. With that fixed, it runs a trial of at least 200 pairs from your model's starts. The trial counts if every pair met, and its lag is at least the warm-up that it finds. Until then, slow pairs keep going and short lags are tried again longer.
+
+| A tuning's | What it is |
+|-|-|
+| `settings` | The proposal, the trial's warm-up, a lag of the same length (at least 1), and ten times as many samples |
+| `step_limit` | Room for the samples, and at least ten times the trial's slowest meeting time |
+| `trial_lag`, `meeting_times` | Those of the trial that counted |
+| `share_accepted` | The share of that trial's leaders' proposals that were accepted |
+| `density_calls` | How many calls tuning made in all |
+
+A normal target typically takes up to 40,000 calls in one or two dimensions, 500,000 in 20 and 5 million in 100. Distant starts and small tolerances take more. If the budget runs out, tuning fails with `OutOfBudget`, whose `shortfall` says what was missing:
+
+| Shortfall | If a larger budget doesn't help |
+|-|-|
+| `:still_learning` | The density may have no finite total, or a scale outside about 1e-150 to 1e150 |
+| `:unmet_pairs(count)` | The starts may be very far out, or on hills that a chain can't cross between |
+| `:no_long_enough_lag` | Your own steps may be far too small, or the tolerance may need too many pairs |
+
+**What tuning can't promise**
+- **That it finds a hill that no start is near.** If no chain gets there, the trial counts, and the run is confidently wrong. So spread the starts widely.
+- **That the warm-up is enough.** It's an estimate from the trial's slowest few pairs, and varies with the seed. One that's too short makes a run noisier, but adds no bias.
+- **That every pair of your run meets.** A large run can have one that's far slower than any in the trial, so still look at whether the means are `:unbiased`.
+- **That the proposal is the best one.** It's one covariance for the whole target, which suits a funnel or a curved ridge poorly.
+- **That it stays where your density is defined.** It tries long steps as it learns, so return `-F64.infinity()` there, and not a NaN.
+
+### Results
+[demo/main.stet](demo/main.stet) shows the bias and its correction, on a target with two hills. Build it with `stet build demo/main.stet -o tmp/demo`.
 
 | A batch's | What it gives |
 |-|-|
@@ -51,9 +78,11 @@ By default it averages each coordinate. For anything else, such as a second mome
 The two warm-up calls fail if a pair is unmet. Past the slowest meeting, the bound is 0 ± 0, which only says that the error is too small for this many pairs to show. To watch one pair step by step, use [`Chains`](sampler/chains.stet).
 
 ### Several machines
-Give each machine its own seed, and have it send `json.encode(batch)`. Collect them with `batch.merge(json.decode<Batch>(sent))`, as the demo does. A merge fails if the model's name or the settings differ, if a seed is repeated, or if two seeds run some of the same pairs. Plain numbers such as 1, 2 and 3 make good seeds, and multiples of `0x9e3779b97f4a7c15` don't. Wait for every machine, since keeping only the quickest would favor pairs that met early.
+Tune once, and send `json.encode(tuning)` to each machine, which reads it with `json.decode<Tuning>`. Give each machine its own seed, and have it send `json.encode(batch)`. Collect them with `batch.merge(json.decode<Batch>(sent))`, as the demo does. A merge fails if the model's name or the settings differ, if a seed is repeated, or if two seeds run some of the same pairs. Plain numbers such as 1, 2 and 3 make good seeds, and multiples of `0x9e3779b97f4a7c15` don't. Wait for every machine, since keeping only the quickest would favor pairs that met early.
 
-### Choosing settings
+### Choosing settings by hand
+Write them as `Settings { proposal: :step_size(2.0), lag: 50, warm_up: 10, samples: 200 }`.
+
 | Setting | What it is |
 |-|-|
 | `proposal` | A normal step, as `:step_size(2.0)`, `:step_sizes([0.5, 3.0])` or `:covariance([[2.0, 1.0], [1.0, 1.0]])`. A step size is a standard deviation |
@@ -61,13 +90,13 @@ Give each machine its own seed, and have it send `json.encode(batch)`. Collect t
 | `warm_up` | How many steps it takes before its first sample |
 | `samples` | How many of its points in a row are averaged |
 
-Poor settings make the estimates noisy or the pairs slow to meet, but add no bias. Run a small trial batch, set `lag` and `warm_up` to its `warm_up_needed(0.01)` and `samples` to ten times that, and then run with a new seed. A longer lag tends to tighten the warm-up bound.
+Poor settings make the estimates noisy or the pairs slow to meet, but add no bias. Run a small trial batch, set `lag` and `warm_up` to its `warm_up_needed(0.01)` and `samples` to ten times that, and then run with a new seed. Don't trust a trial whose lag is shorter than its answer, since with few pairs that can be far too low.
 
 - **If a pair is unmet, raise the limit and keep the seed.** The pairs that met stay as they were. Trying seeds until every pair meets would bring the bias back.
 - **Spread the starts widely.** Unbiased means right on average over all seeds. If no chain in your batch finds some part of the target, neither the standard error nor the warm-up bound can show it. Chains that share one start and take steps that are far too small can all meet close to it, and their means are then called unbiased. With spread starts, they'd be reported as unmet.
 
 ## What's proved
-These are about calls that return. It isn't proved that a run succeeds, or that a pair ever meets.
+These are about calls that return. It isn't proved that a run or a tuning succeeds, or that a pair ever meets.
 
 **For any batch, whatever model it came from.** This code never calls your functions.
 - Means are called unbiased, and `warm_up_bound` answers, exactly when every pair met. Each of `means()` is worked out from one value of every pair, met or not.
@@ -82,6 +111,9 @@ These are about calls that return. It isn't proved that a run succeeds, or that 
 - A pair is run once, with your settings, and is reported as met just if its chains met. It never passes the step limit, and is reported as unmet only at the limit.
 - A run has as many pairs as you asked for, and pair i is the one that `random.stream(seed, i)` gives. It records the seed, the settings and the model's name that were used.
 - No run or merge makes a batch with a seed twice, more seeds than pairs, or a pair that met before its follower moved.
+- Tuned settings come from a trial that ran with their proposal, in which every pair met, and whose lag is at least their warm-up. That warm-up is what `warm_up_needed`'s rule gives for the reported lag and meeting times, and their bound is then within the tolerance. The lag, the samples and the step limit are as the table says, and your own proposal is kept.
+- Learning and the trials are given a seed whose streams don't overlap those of yours, by the formula in seeds.stet. That they draw only from those streams is only tested.
+- Each of tuning's chains counts its density calls exactly, and makes no more than it's allowed, even if it fails. Sharing the budget among the chains, and adding up their calls, are only tested.
 
 Stet doesn't carry a package's proofs over to your program, and so it reports these as proved only for the package's own code. To have one proved of the code that you ship, claim it on a function of your own, and run `stet prove`. For example, add these to the program above:
 
@@ -94,7 +126,7 @@ fn step(edit chains: meet.Chains) {
   chains.step()
 }
 
-fn run(model: Model, settings: Settings) -> Batch {
+fn run(model: Model, settings: meet.Settings) -> Batch {
   claim if succeeds { result.pairs.size == 1000 }
   claim if succeeds and result.means() is :unbiased(_) {
     every pair in result.pairs { pair.outcome is :met(time, _) and time <= 100_000 }
@@ -111,12 +143,15 @@ Everything about probability, and the floating-point arithmetic, which includes 
 - The corrected means match known targets in up to five dimensions. A pair's estimate, met or not, matches a plain version that keeps whole paths. The standard errors cover the truth about as often as they should. Adding a large constant to a quantity moves its means by that constant, apart from their last few bits.
 - The warm-up bound never rises. It's above the true distance, which is worked out on a grid, and a chain really is within the tolerance after the warm-up that's said to be needed.
 - A run's streams differ, and `random.stream` follows the formula that a merge relies on. Seeds that are counted off, as 1, 2, 3, aren't refused.
-- A batch reads back exactly from JSON.
+- A batch and a tuning read back exactly from JSON.
+- Tuning learns scales from 1e-9 to 1e9, a correlation of 0.999 and the eight schools, and runs with its settings get the right means. A trial has as many pairs as its tolerance needs, and its share accepted matches a known one.
+- Counted from outside a built program, tuning makes just the density calls that it reports and stays within its budget, however it ends. It ends the same way on one core and on four.
+- Tuning shares no stream with runs whose seeds are within 1,000 of its own.
 
 ## What's checked at run time
 The proposal, and every answer from your functions, are checked. A NaN fails the run.
 
-A batch that's read from JSON is refused if it has a seed twice, more seeds than pairs, a meeting at or before the lag, a number that isn't finite or a proposal that no chain could use. That can't show whether its pairs really came from its model and seeds, so don't edit the JSON, or take it from a machine that you don't trust.
+A batch that's read from JSON is refused if it has a seed twice, more seeds than pairs, a meeting at or before the lag, a number that isn't finite or a proposal that no chain could use. That can't show whether its pairs really came from its model and seeds, so don't edit the JSON, or take it from a machine that you don't trust. A tuning is refused if its proposal couldn't be used, it has fewer than 200 meeting times or one at or before its trial's lag, that lag is below its warm-up, or its lag, samples or step limit break the rules above. It doesn't record its model, and its warm-up isn't worked out again.
 
 Nothing checks the theory's conditions on your target: that long meeting times are rare enough, and that your quantities have a little more than a finite variance.
 
