@@ -131,6 +131,9 @@ pub fn Chains.step(edit self) fails ModelError {
   if @follower is :apart(follower)
       and is_same(follower.point, @leader.point)
       and has_left(@follower_start, follower.point) {
+    // Until the lag is over, the follower's first coordinate is still its starting one.
+    prove follower.point.get(0) != @follower_start[0]
+    prove @lag < @time
     @follower = :met_at(@time)
   }
 }
