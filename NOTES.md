@@ -14,6 +14,9 @@ None.
 8. Tuning never biases a run: no chain whose results I average adapts as it goes, or reuses the tuning's random numbers.
 9. Tuning never calls my density more often than the budget allows, even when it fails.
 10. I never get settings from a trial that had an unmet pair, or a lag shorter than the warm-up that it found.
+11. A run to a precision never runs more pairs than my cap, counting those that it only uses to choose.
+12. It says that the precision was reached just when the batch that I get shows that it was.
+13. Asking for a precision doesn't bias a mean: the batch's own pairs have no say in how many it has.
 
 ## Other rules
 - The only sampler is random-walk Metropolis on real vectors, with normal steps.
@@ -25,7 +28,7 @@ None.
 - Two equal chains haven't met while any coordinate is at the follower's starting value. So a sampler that never moves, even in just one coordinate, ends as unmet, and not as a perfect one. A tiny step size can't be used to hold a coordinate fixed.
 - An unmet pair stays in the biased means, with as much of its correction as it had reached.
 - A bad answer from the model fails the whole batch, and no pair is skipped. That's a NaN, a log density of positive infinity, a point or a quantity that isn't finite, a list of the wrong size, or a start where the density is zero. The quantities have to be finite at the leader's start too, even if it's never sampled.
-- A lag, a number of samples, pairs or dimensions, a step limit or a budget below 1 is the caller's mistake, and panics. So does a negative number of steps, or a tolerance that isn't positive.
+- A lag, a number of samples, pairs or dimensions, a step limit or a budget below 1 is the caller's mistake, and panics. So does a negative number of steps, a tolerance or a wanted standard error that isn't positive (which includes NaN), or a cap below 500.
 - One pair's standard error is infinite.
 - The warm-up bound isn't capped at 1.
 - A covariance matrix may be asymmetric by up to 1e-6 in a correlation, and its lower triangle is used.
@@ -40,3 +43,9 @@ None.
 - If the budget is short, tuning tries a shorter lag than it otherwise would, so the settings can depend on the budget.
 - Tuning checks the quantities at each trial leader's start and where each pair meets, and a bad one fails it.
 - The same inputs give the same tuning on any number of cores, and it reads back exactly from JSON.
+- A run to a precision chooses its number of pairs from a pilot, which shares no random numbers with the batch or with the tuning for that seed. A batch that then misses isn't added to, even if the cap has room.
+- The pilot has 200 pairs. It doubles while it's under an eighth of the batch that it calls for, but never to more than a twentieth of the cap.
+- The batch has as many pairs as the pilot says that the hardest figure needs, times 1.25 + 12 / sqrt(the pilot's pairs). If the cap doesn't leave that many, it has all that are left.
+- A bad answer from the model in the pilot fails the run. An unmet pilot pair counts with the estimate that it had reached, and isn't reported.
+- A list of figures of the wrong size is found after the pilot's first 200 pairs, so whatever fails those is reported first.
+- The same inputs give the same run to a precision on any number of cores.
