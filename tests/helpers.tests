@@ -2,6 +2,8 @@
 
 import math
 import random { Rng }
+import ../estimates/batch { Batch }
+import ../estimates/estimate { Estimate }
 import ../sampler/model { Model }
 
 pub fn normal_log_density(point: [F64]) -> F64 { -math.dot(point, point) / 2.0 }
@@ -30,6 +32,46 @@ pub fn exponential_from(x: F64) -> Model {
     log_density: exponential_log_density,
     start: start_at(_, [x]),
   }
+}
+
+// Coordinate i is uniform within `reaches[i]` of the center.
+pub fn uniform_start(edit rng: Rng, center: F64, reaches: [F64]) -> List<F64> {
+  reaches.map(reach => center + reach * (2.0 * rng.float() - 1.0))
+}
+
+pub fn far_normal() -> Model {
+  Model { ..normal_from([0.0]), start: uniform_start(_, 20.0, [5.0]) }
+}
+
+// The coordinates are mu, the log of tau and the eight effects.
+fn schools_log_density(point: [F64]) -> F64 {
+  results = [28.0, 8.0, -3.0, 7.0, -1.0, 1.0, 18.0, 12.0]
+  errors = [15.0, 10.0, 16.0, 11.0, 9.0, 11.0, 10.0, 18.0]
+  (mu, tau) = (point[0], point[1].exp())
+  var total = -(mu / 5.0).powi(2) / 2.0 - (tau / 5.0).powi(2).log1p() + point[1]
+  for i, effect in point[2..] {
+    total -= (effect.powi(2) + ((results[i] - mu - tau * effect) / errors[i]).powi(2)) / 2.0
+  }
+
+  total
+}
+
+pub fn eight_schools() -> Model {
+  Model {
+    name: "eight schools",
+    dimensions: 10,
+    log_density: schools_log_density,
+    start: uniform_start(_, 0.0, List.filled(10, 2.0)),
+  }
+}
+
+pub fn unbiased_means(batch: Batch) -> List<Estimate> {
+  :unbiased(means) = batch.means() else panic("every pair should have met")
+  means
+}
+
+pub fn is_right(estimate: Estimate, truth: F64) -> Bool {
+  estimate.mean.is_near(truth, 4.0 * estimate.standard_error)
 }
 
 pub fn mean_of(values: [F64]) -> F64 { math.sum(values) / F64(values.size) }

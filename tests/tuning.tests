@@ -1,9 +1,11 @@
 // Tuning, as the package's users see it.
 
 import json
-import meet { Batch, Estimate, Model, ModelError, OutOfBudget, Proposal, ProposalError, Tuning }
+import meet { Batch, Model, ModelError, OutOfBudget, Proposal, ProposalError, Tuning }
 import random { Rng }
-import ./helpers { mean_of, normal_from }
+import ./helpers {
+  eight_schools, far_normal, is_right, mean_of, normal_from, unbiased_means, uniform_start,
+}
 
 const budget = 5_000_000
 
@@ -138,26 +140,8 @@ test "a saved tuning keeps its meaning, and one that breaks tuning's rules is re
   expect saved_with(before, after) fails json.Error { .. }
 }
 
-// Coordinate i is uniform within `reaches[i]` of the center.
-fn uniform_start(edit rng: Rng, center: F64, reaches: [F64]) -> List<F64> {
-  reaches.map(reach => center + reach * (2.0 * rng.float() - 1.0))
-}
-
-fn far_normal() -> Model {
-  Model { ..normal_from([0.0]), start: uniform_start(_, 20.0, [5.0]) }
-}
-
 fn run_with(model: Model, tuning: Tuning, seed: Int) -> Batch {
   Batch.run(model, tuning.settings, seed, pairs: 1000, step_limit: tuning.step_limit)
-}
-
-fn unbiased_means(batch: Batch) -> List<Estimate> {
-  :unbiased(means) = batch.means() else panic("every pair should have met")
-  means
-}
-
-fn is_right(estimate: Estimate, truth: F64) -> Bool {
-  estimate.mean.is_near(truth, 4.0 * estimate.standard_error)
 }
 
 test "a normal target is tuned from starts that are far away" {
@@ -222,31 +206,11 @@ test "a correlation of 0.999 is learned, and other machines' batches merge with 
   expect batch.pairs.size == 3000
 }
 
-// The coordinates are mu, the log of tau and the eight effects.
-fn eight_schools(point: [F64]) -> F64 {
-  results = [28.0, 8.0, -3.0, 7.0, -1.0, 1.0, 18.0, 12.0]
-  errors = [15.0, 10.0, 16.0, 11.0, 9.0, 11.0, 10.0, 18.0]
-  (mu, tau) = (point[0], point[1].exp())
-  var total = -(mu / 5.0).powi(2) / 2.0 - (tau / 5.0).powi(2).log1p() + point[1]
-  for i, effect in point[2..] {
-    total -= (effect.powi(2) + ((results[i] - mu - tau * effect) / errors[i]).powi(2)) / 2.0
-  }
-
-  total
-}
-
 fn first_coordinate(point: [F64]) -> List<F64> { [point[0]] }
 
 test "the eight schools are tuned in ten dimensions" {
   set_time_limit(120s)
-  model = Model {
-    name: "eight schools",
-    dimensions: 10,
-    log_density: eight_schools,
-    start: uniform_start(_, 0.0, List.filled(10, 2.0)),
-    quantities: first_coordinate,
-  }
-
+  model = Model { ..eight_schools(), quantities: first_coordinate }
   seed = each(1..=5)
   tuning = Tuning.run(model, seed, budget)
   expect tuning.settings.warm_up <= 350
