@@ -52,6 +52,15 @@ pub fn tuning_seed(seed: Int) -> Int {
   Int.wrap(u64.wrap(seed) +% tuning_offset)
 }
 
+// This is "piloting" in ASCII. A seed's streams are a multiple of four apart, so what matters is
+// that its remainder by four is neither 0 nor that of tuning's offset.
+const pilot_offset: u64 = 0x7069_6c6f_7469_6e67
+
+// The seed for one round of the pilot that chooses how many pairs to run with the caller's own.
+pub fn pilot_seed(seed: Int, round: Size) -> Int {
+  Int.wrap(u64.wrap(seed) +% pilot_offset +% 4 * u64(round))
+}
+
 // Whether this seed's first pair is one of the other's.
 fn starts_within(seed: Int, other: Int, other_pairs: Count) -> Bool {
   count = increments(seed, other)

@@ -53,3 +53,19 @@ test "tuning shares nothing with runs of a billion pairs whose seeds are near it
     }
   }
 }
+
+test "a pilot's round shares nothing with its other rounds, its tuning or nearby seeds" (
+  seed: i32,
+) {
+  billion = 1_000_000_000
+  round = each(0, 1, 2, 50)
+  var others: List<Int> = [tuning_seed(seed)]
+  for earlier in 0..round { others.push(pilot_seed(seed, earlier)) }
+  for step in -1000..=1000 {
+    others.extend([Int(seed) + step, after_increments(seed, step)])
+  }
+
+  for other in others {
+    expect not share_pairs(pilot_seed(seed, round), billion, other, billion)
+  }
+}
