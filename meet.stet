@@ -7,6 +7,8 @@ import ./estimates/batch
 import ./estimates/estimate
 import ./estimates/pair
 import ./estimates/warm_up
+import ./precision/pilot
+import ./precision/precision
 import ./sampler/chains
 import ./sampler/model
 import ./sampler/proposal
@@ -32,3 +34,5 @@ pub type MergeError = batch.MergeError
 pub type Tuning = tuning.Tuning
 pub type OutOfBudget = budget.OutOfBudget
 pub type Shortfall = budget.Shortfall
+pub type Precision = precision.Precision
+pub type WrongNumberOfFigures = pilot.WrongNumberOfFigures

@@ -1,0 +1,62 @@
+// Chooses how many pairs a precision needs, from other pairs that are then thrown away.
+//
+// Adding pairs to a batch until it looks precise enough would be cheaper, but biased. A batch that
+// happens to lack a quantity's rare large values has both a small standard error and a low mean, so
+// it would stop sooner. Choosing from a separate sample is Stein's (1945) two-stage procedure.
+
+import ../estimates/batch { Batch }
+import ../estimates/estimate { Estimate }
+import ../estimates/pair { Settings }
+import ../estimates/seeds { pilot_seed }
+import ../sampler/model { Count, Model }
+
+const fewest_pairs = 100
+const first_round = 200
+
+pub data WrongNumberOfFigures { quantities: Size }
+
+WrongNumberOfFigures is Shown {
+  fn text(self) -> Text {
+    "the model has {@quantities.with_noun("quantity", "quantities")}, and each needs one figure"
+  }
+}
+
+// The number of pairs to run with this seed. They fit in the cap along with the pilot's.
+pub fn choose_pairs(
+  model: Model,
+  settings: Settings,
+  seed: Int,
+  figures: [F64],
+  cap: Int,
+  step_limit: Count,
+) -> Int {
+  require cap >= first_round + fewest_pairs
+
+  pilot = Batch.run(model, settings, pilot_seed(seed, 0), first_round, step_limit)
+  quantities = estimates_of(pilot).size
+  if figures.size != quantities { fail WrongNumberOfFigures { quantities } }
+
+  pairs_wanted(pilot, figures).ceil().to_int_clamped(fewest_pairs, cap - pilot.pairs.size)
+}
+
+// This is infinite for a figure that's far enough out of reach.
+fn pairs_wanted(pilot: Batch, figures: [F64]) -> F64 {
+  // A standard error falls with the square root of the number of pairs.
+  var worst_ratio = 0.0
+  for i, estimate in estimates_of(pilot) {
+    worst_ratio = max(worst_ratio, estimate.standard_error / figures[i])
+  }
+
+  // With no margin, half of all batches would miss. A small pilot needs a wide one, since much of
+  // the variance can come from the few pairs that meet late, and it may have none of those.
+  size = F64(pilot.pairs.size)
+  margin = 1.25 + 12.0 / size.sqrt()
+  margin * size * worst_ratio.powi(2)
+}
+
+// An unmet pair's estimate is the best guide that there is to how it would have ended.
+fn estimates_of(pilot: Batch) -> List<Estimate> {
+  match pilot.means() {
+    :unbiased(means) | :biased(means, _) => means
+  }
+}

@@ -1,0 +1,168 @@
+// Runs to a precision, as the package's users see them.
+
+import json
+import meet {
+  Batch, Model, ModelError, Precision, ProposalError, Settings, StepLimitTooLow, Tuning,
+  WrongNumberOfFigures,
+}
+import random { Rng }
+import ./helpers { eight_schools, far_normal, is_right, normal_from, unbiased_means }
+
+const any_error = F64.infinity()
+
+fn tuned(model: Model, seed: Int) -> Tuning { Tuning.run(model, seed, budget: 5_000_000) }
+
+fn run_tuned(model: Model, seed: Int, figures: [F64], cap: Int = 100_000) -> Precision {
+  tuning = tuned(model, seed)
+  Precision.run(model, tuning.settings, seed, figures, cap, tuning.step_limit)
+}
+
+test "a precision is reached without far more pairs than it takes" {
+  set_time_limit(120s)
+  precision = run_tuned(far_normal(), each(1..=5), [0.002])
+  mean = unbiased_means(precision.batch)[0]
+  expect precision.is_reached and 0.001 <= mean.standard_error <= 0.002 and is_right(mean, 0.0)
+}
+
+test "a precision that's easy to reach still gets 100 pairs" {
+  precision = run_tuned(far_normal(), each(1..=5), [each(1.0, any_error)])
+  expect precision.is_reached and precision.batch.pairs.size == 100
+}
+
+fn two_moments(point: [F64]) -> List<F64> { [point[0], point[0] * point[0]] }
+
+test "the hardest figure decides the number of pairs" {
+  set_time_limit(120s)
+  model = Model { ..far_normal(), quantities: two_moments }
+  precision = run_tuned(model, each(1..=5), [0.01, 0.002])
+  means = unbiased_means(precision.batch)
+  expect precision.is_reached and 0.001 <= means[1].standard_error <= 0.002
+  expect is_right(means[0], 0.0) and is_right(means[1], 1.0)
+}
+
+test "a quantity that I don't care about costs no pairs" {
+  model = Model { ..far_normal(), quantities: two_moments }
+  precision = run_tuned(model, each(1..=5), [0.01, any_error])
+  expect precision.is_reached and precision.batch.pairs.size <= 1000
+}
+
+test "the eight schools' mu is found to within 0.008" {
+  set_time_limit(300s)
+  precision = run_tuned(eight_schools(), each(1..=5), [0.008] + List.filled(9, any_error))
+  mu = unbiased_means(precision.batch)[0]
+  expect precision.is_reached and 4.3 < mu.mean < 4.5 and 0.004 <= mu.standard_error <= 0.008
+}
+
+test "the batch is an ordinary one, and merges with another seed's" {
+  model = far_normal()
+  tuning = tuned(model, 1)
+  var batch = run_tuned(model, 1, [0.002]).batch
+  plain = Batch.run(model, tuning.settings, 1, batch.pairs.size, tuning.step_limit)
+  expect json.encode(batch) == json.encode(plain)
+
+  other = Precision.run(model, tuning.settings, 2, [0.004], 100_000, tuning.step_limit).batch
+  batch.merge(other)
+  expect batch.pairs == plain.pairs + other.pairs
+}
+
+test "a cap that's too low misses the precision, and still gives a batch that's right" {
+  set_time_limit(120s)
+  precision = run_tuned(far_normal(), each(1..=5), [0.000_01], cap: 2000)
+  expect not precision.is_reached and 1000 <= precision.batch.pairs.size <= 2000
+  expect is_right(unbiased_means(precision.batch)[0], 0.0)
+}
+
+fn short() -> Settings {
+  Settings { proposal: :step_size(2.0), lag: 5, warm_up: 0, samples: 5 }
+}
+
+test "biased means haven't reached any precision" {
+  precision = Precision.run(far_normal(), short(), each(1..=5), [1000.0], 100_000, step_limit: 10)
+  expect precision.batch.means() is :biased([mean], _) and mean.standard_error < 1.0
+  expect not precision.is_reached
+}
+
+test "a standard error that equals its figure is within it, and one that's any larger isn't" {
+  // The cap decides the number of pairs, so all three batches are the same.
+  model = normal_from([0.0])
+  batch = Precision.run(model, short(), 1, [1e-300], 500, 1000).batch
+  error = unbiased_means(batch)[0].standard_error
+  figure = each(error, F64.from_bits(error.bits() - 1))
+  precision = Precision.run(model, short(), 1, [figure], 500, 1000)
+  expect precision.batch.pairs == batch.pairs and precision.is_reached == (figure == error)
+}
+
+test "figures of the wrong size fail, and say how many quantities the model has" {
+  _ = run_tuned(
+    far_normal(),
+    each(1..=5),
+    List.filled(each(0, 2), 0.01),
+  ) catch WrongNumberOfFigures(e) {
+    expect e.quantities == 1 and "{e}" == "the model has 1 quantity, and each needs one figure"
+    return
+  }
+
+  panic("the run should have failed")
+}
+
+test "there's a figure for each quantity, and not for each dimension" {
+  model = Model { ..normal_from([0.0]), quantities: two_moments }
+  expect Precision.run(model, short(), 1, [1.0], 500, 1000) fails WrongNumberOfFigures {
+    quantities: 2,
+  }
+}
+
+fn forgets_its_edge(point: [F64]) -> F64 { point[0].ln() - point[0] }
+
+test "whatever fails a run fails this one too" {
+  model = normal_from([1.0])
+  expect Precision.run(model, short(), 1, [1.0], 500, 4) fails StepLimitTooLow { fewest_steps: 5 }
+
+  stuck = Settings { ..short(), proposal: :step_size(0.0) }
+  expect Precision.run(model, stuck, 1, [1.0], 500, 1000) fails ProposalError.bad_step_size
+
+  broken = Model { ..model, log_density: forgets_its_edge }
+  expect Precision.run(broken, short(), 1, [1.0], 500, 1000) fails ModelError.bad_density(_)
+}
+
+// The first random number of each start that a batch with this seed would draw.
+fn first_draws(seed: Int, pairs: Int) -> Set<u64> {
+  var draws = Set<u64>()
+  for index in 0..pairs {
+    var rng = random.stream(seed, index)
+    draws.extend([rng.next(), rng.next()])
+  }
+
+  draws
+}
+
+// A start that's one of those draws is at `point`, and any other is at 0.
+fn start_by_draw(edit rng: Rng, draws: Set<u64>, point: [F64]) -> List<F64> {
+  if draws.has(rng.next()) { point } else { [0.0] }
+}
+
+// The pilot can't tell these models apart, so long as it keeps off the batch's random numbers.
+fn with_batch_starting_at(point: [F64], seed: Int) -> Model {
+  Model { ..normal_from([0.0]), start: start_by_draw(_, first_draws(seed, 1000), point) }
+}
+
+test "a batch's own pairs have no say in how many it has, even when it misses" {
+  seed = each(1..=5)
+  calm = Precision.run(with_batch_starting_at([0.0], seed), short(), seed, [0.05], 100_000, 1000)
+  wild = Precision.run(with_batch_starting_at([30.0], seed), short(), seed, [0.05], 100_000, 1000)
+  expect calm.is_reached and not wild.is_reached and wild.batch.unmet_pairs() == 0
+  expect 100 < calm.batch.pairs.size == wild.batch.pairs.size
+}
+
+fn more_when_far_out(point: [F64]) -> List<F64> {
+  if point[0] > 1000.0 { [0.0, 0.0] } else { [0.0] }
+}
+
+test "a bad answer that only the batch gets fails the run" {
+  model = with_batch_starting_at([], 1)
+  expect Precision.run(model, short(), 1, [1.0], 500, 10) fails ModelError.wrong_dimensions(_)
+
+  uneven = Model { ..with_batch_starting_at([2000.0], 1), quantities: more_when_far_out }
+  expect Batch.run(uneven, short(), 1, 100, 10) succeeds
+  expect Precision.run(uneven, short(), 1, [1.0], 500, 10) fails ModelError.uneven_quantities
+}
