@@ -8,7 +8,7 @@ import ../estimates/batch { Batch }
 import ../estimates/estimate { Estimate }
 import ../estimates/pair { Settings }
 import ../estimates/seeds { pilot_seed }
-import ../sampler/model { Count, Model }
+import ../sampler/model { Count, Model, ModelError }
 
 const fewest_pairs = 100
 const first_round = 200
@@ -32,11 +32,27 @@ pub fn choose_pairs(
 ) -> Int {
   require cap >= first_round + fewest_pairs
 
-  pilot = Batch.run(model, settings, pilot_seed(seed, 0), first_round, step_limit)
+  var pilot = Batch.run(model, settings, pilot_seed(seed, 0), first_round, step_limit)
   quantities = estimates_of(pilot).size
   if figures.size != quantities { fail WrongNumberOfFigures { quantities } }
 
+  while is_worth_doubling(pilot, figures, cap) {
+    round_seed = pilot_seed(seed, pilot.seeds.size)
+    more = Batch.run(model, settings, round_seed, pilot.pairs.size, step_limit)
+    pilot.merge(more) catch e {
+      if e is :different_models { fail ModelError.uneven_quantities }
+      panic("a pilot's rounds have the same settings, and streams of their own")
+    }
+  }
+
   pairs_wanted(pilot, figures).ceil().to_int_clamped(fewest_pairs, cap - pilot.pairs.size)
+}
+
+// A larger pilot needs less of a margin, and is less swayed by one wild pair. But if the cap turns
+// out to be too low, every pair of it is one that the batch can't have.
+fn is_worth_doubling(pilot: Batch, figures: [F64], cap: Int) -> Bool {
+  size = pilot.pairs.size
+  2 * size <= cap / 20 and F64(size) < pairs_wanted(pilot, figures) / 8.0
 }
 
 // This is infinite for a figure that's far enough out of reach.
