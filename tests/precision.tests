@@ -6,7 +6,7 @@ import meet {
   WrongNumberOfFigures,
 }
 import random { Rng }
-import ./helpers { eight_schools, far_normal, is_right, normal_from, unbiased_means }
+import ./helpers { eight_schools, far_normal, has_mean, is_right, normal_from, unbiased_means }
 
 const any_error = F64.infinity()
 
@@ -165,4 +165,40 @@ test "a bad answer that only the batch gets fails the run" {
   uneven = Model { ..with_batch_starting_at([2000.0], 1), quantities: more_when_far_out }
   expect Batch.run(uneven, short(), 1, 100, 10) succeeds
   expect Precision.run(uneven, short(), 1, [1.0], 500, 10) fails ModelError.uneven_quantities
+}
+
+// It's 1 for about 2.3% of a standard normal, so a batch's standard error rises with its mean.
+fn is_beyond_two(point: [F64]) -> List<F64> {
+  [if point[0] > 2.0 { 1.0 } else { 0.0 }]
+}
+
+fn normal_start(edit rng: Rng) -> List<F64> { [rng.normal()] }
+
+test "a rare event's chance is right on average over many seeds" {
+  set_time_limit(120s)
+
+  // Each pair's estimate is whether its leader started beyond 2, so about 220 pairs are needed.
+  // Stopping when a batch first looked that precise would give a chance of under 0.02.
+  model = Model { ..normal_from([0.0]), start: normal_start, quantities: is_beyond_two }
+  frozen = Settings { proposal: :step_size(1e9), lag: 1, warm_up: 1, samples: 1 }
+  means = List.filled_by(1000, seed => {
+    batch = Precision.run(model, frozen, seed, [0.01], 100_000, step_limit: 1).batch
+    batch.uncorrected_means()[0].mean
+  })
+
+  expect has_mean(means, 0.022_750)
+}
+
+test "nearly every seed reaches its precision, and few have four times the pairs that it takes" {
+  set_time_limit(120s)
+  model = normal_from([1.0])
+  settings = Settings { proposal: :step_size(2.0), lag: 10, warm_up: 10, samples: 10 }
+  var reached = 0, wasteful = 0
+  for seed in 0..100 {
+    precision = Precision.run(model, settings, seed, [0.04], 100_000, step_limit: 1000)
+    if precision.is_reached { reached += 1 }
+    if unbiased_means(precision.batch)[0].standard_error < 0.02 { wasteful += 1 }
+  }
+
+  expect reached >= 95 and wasteful <= 5
 }
