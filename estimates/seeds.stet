@@ -58,7 +58,18 @@ const pilot_offset: u64 = 0x7069_6c6f_7469_6e67
 
 // The seed for one round of the pilot that chooses how many pairs to run with the caller's own.
 pub fn pilot_seed(seed: Int, round: Size) -> Int {
-  Int.wrap(u64.wrap(seed) +% pilot_offset +% 4 * u64(round))
+  // Neither a run nor a tuning with the same seed has a generator of the pilot's.
+  claim every pairs: Count {
+    every streams: Count {
+      not share_pairs(seed, pairs, result, streams)
+        and not share_pairs(tuning_seed(seed), pairs, result, streams)
+    }
+  }
+
+  pilot = Int.wrap(u64.wrap(seed) +% pilot_offset +% 4 * u64(round))
+  proof remainders_keep_apart(seed, pilot)
+  proof remainders_keep_apart(tuning_seed(seed), pilot)
+  pilot
 }
 
 // Whether this seed's first pair is one of the other's.
@@ -71,6 +82,24 @@ fn starts_within(seed: Int, other: Int, other_pairs: Count) -> Bool {
 fn increments(to: Int, from: Int) -> u64 { (u64.wrap(to) -% u64.wrap(from)) *% inverse_of_golden }
 
 spec fn stream_seed(seed: Int, index: Int) -> Int { (seed + 4 * index * golden).floor_mod(1 << 64) }
+
+proof fn remainders_keep_apart(first: Int, second: Int) {
+  require Int.min_value() <= first <= Int.max_value(), Int.min_value() <= second <= Int.max_value()
+  require u64.wrap(first) % 4 != u64.wrap(second) % 4
+  claim increments(first, second) % 4 != 0 and increments(second, first) % 4 != 0
+
+  inverse_keeps_remainder(u64.wrap(first) -% u64.wrap(second))
+  inverse_keeps_remainder(u64.wrap(second) -% u64.wrap(first))
+}
+
+proof fn inverse_keeps_remainder(gap: u64) {
+  claim (gap *% inverse_of_golden) % 4 == gap % 4
+
+  product = gap * inverse_of_golden
+  prove gap *% inverse_of_golden == product % (1 << 64)
+  prove gap *% inverse_of_golden
+    == gap + 4 * (gap * (inverse_of_golden / 4) - product / (1 << 64) * (1 << 62))
+}
 
 proof fn increments_are_found(to: Int, i: Size, from: Int, j: Size) {
   require Int.min_value() <= to <= Int.max_value(), Int.min_value() <= from <= Int.max_value()

@@ -7,7 +7,7 @@
 import ../estimates/batch { Batch }
 import ../estimates/estimate { Estimate }
 import ../estimates/pair { Settings }
-import ../estimates/seeds { pilot_seed }
+import ../estimates/seeds { pilot_seed, share_pairs }
 import ../sampler/model { Count, Model, ModelError }
 
 const fewest_pairs = 100
@@ -32,11 +32,21 @@ pub fn choose_pairs(
 ) -> Int {
   require cap >= first_round + fewest_pairs
 
+  claim before Batch.run(pairs: pairs) { Batch.run never failed _ and pairs_run() + pairs <= cap }
+  claim if succeeds { result >= 100 and pairs_run() + result <= cap }
+
+  // It never sees a pair that a batch with this seed could have.
+  claim before Batch.run(seed: used, pairs: pairs) {
+    every batch_pairs: Count { not share_pairs(seed, batch_pairs, used, pairs) }
+  }
+
   var pilot = Batch.run(model, settings, pilot_seed(seed, 0), first_round, step_limit)
   quantities = estimates_of(pilot).size
   if figures.size != quantities { fail WrongNumberOfFigures { quantities } }
 
   while is_worth_doubling(pilot, figures, cap) {
+    invariant pairs_run() == pilot.pairs.size <= cap - fewest_pairs
+
     round_seed = pilot_seed(seed, pilot.seeds.size)
     more = Batch.run(model, settings, round_seed, pilot.pairs.size, step_limit)
     pilot.merge(more) catch e {
@@ -47,6 +57,9 @@ pub fn choose_pairs(
 
   pairs_wanted(pilot, figures).ceil().to_int_clamped(fewest_pairs, cap - pilot.pairs.size)
 }
+
+// How many pairs there are in all the batches that have been run so far.
+pub spec fn pairs_run() -> Int { Batch.run.calls.sum(call => call.result?.pairs.size else 0) }
 
 // A larger pilot needs less of a margin, and is less swayed by one wild pair. But if the cap turns
 // out to be too low, every pair of it is one that the batch can't have.

@@ -1,9 +1,9 @@
 // Runs as many pairs as a precision needs.
 
-import ./pilot { WrongNumberOfFigures, choose_pairs }
+import ./pilot { WrongNumberOfFigures, choose_pairs, pairs_run }
 import ../estimates/batch { Batch, StepLimitTooLow }
 import ../estimates/pair { Settings }
-import ../sampler/model { Count, Model, ModelError }
+import ../sampler/model { Count, Model, ModelError, draw_start }
 import ../sampler/proposal { ProposalError }
 
 // A batch, and whether it's as precise as was asked. One that missed is as good as any other of its
@@ -26,6 +26,33 @@ pub fn Precision.run(
   step_limit: Count,
 ) -> Precision fails ModelError | ProposalError | StepLimitTooLow | WrongNumberOfFigures {
   require figures.all(figure => figure > 0.0), cap >= 500
+
+  // It keeps to the cap even if it fails, and has no other way to start a chain.
+  claim before Batch.run(pairs: pairs) { Batch.run never failed _ and pairs_run() + pairs <= cap }
+  claim never uses draw_start except [Batch.run]
+
+  // The precision is said to be reached just if the batch shows it.
+  claim if succeeds {
+    result.is_reached
+      == ((every pair in result.batch.pairs { pair.outcome is :met(_, _) })
+        and result.batch.means() is :unbiased(means)
+        and means.size == figures.size
+        and every i, figure in figures { means[i].standard_error <= figure })
+  }
+
+  // It's an ordinary batch, whose size was chosen without it.
+  claim if succeeds {
+    result.batch.pairs.size >= 100
+      and result.batch.pairs.size == choose_pairs(model, settings, seed, figures, cap, step_limit)
+      and identical(
+        result.batch,
+        Batch.run(model, settings, seed, result.batch.pairs.size, step_limit),
+      )
+  }
+
+  claim if succeeds {
+    every pair in result.batch.pairs { pair.uncorrected.size == figures.size }
+  }
 
   pairs = choose_pairs(model, settings, seed, figures, cap, step_limit)
   batch = Batch.run(model, settings, seed, pairs, step_limit)
