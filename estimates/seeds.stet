@@ -92,14 +92,7 @@ proof fn remainders_keep_apart(first: Int, second: Int) {
   inverse_keeps_remainder(u64.wrap(second) -% u64.wrap(first))
 }
 
-proof fn inverse_keeps_remainder(gap: u64) {
-  claim (gap *% inverse_of_golden) % 4 == gap % 4
-
-  product = gap * inverse_of_golden
-  prove gap *% inverse_of_golden == product % (1 << 64)
-  prove gap *% inverse_of_golden
-    == gap + 4 * (gap * (inverse_of_golden / 4) - product / (1 << 64) * (1 << 62))
-}
+proof fn inverse_keeps_remainder(gap: u64) { claim (gap *% inverse_of_golden) % 4 == gap % 4 }
 
 proof fn increments_are_found(to: Int, i: Size, from: Int, j: Size) {
   require Int.min_value() <= to <= Int.max_value(), Int.min_value() <= from <= Int.max_value()
