@@ -25,7 +25,7 @@ pub fn Precision.run(
   cap: Int,
   step_limit: Count,
 ) -> Precision fails ModelError | ProposalError | StepLimitTooLow | WrongNumberOfFigures {
-  require figures.all(figure => figure > 0.0), cap >= 500
+  require cap >= 500
 
   // It keeps to the cap even if it fails, and has no other way to start a chain.
   claim before Batch.run(pairs: pairs) { Batch.run never failed _ and pairs_run() + pairs <= cap }
@@ -53,6 +53,9 @@ pub fn Precision.run(
   claim if succeeds {
     every pair in result.batch.pairs { pair.uncorrected.size == figures.size }
   }
+
+  // As a `require`, this loop would get most callers a warning that it's slow.
+  if not figures.all(figure => figure > 0.0) { panic("each figure has to be positive") }
 
   pairs = choose_pairs(model, settings, seed, figures, cap, step_limit)
   batch = Batch.run(model, settings, seed, pairs, step_limit)

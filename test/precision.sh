@@ -68,9 +68,12 @@ check 1 1 500 true 300
 check 1 0.002 3500 true 3500
 check 1 0.002 9223372036854775807 true 6000
 
-# A figure that isn't positive, or a cap below 500, panics before any start is drawn.
-for mistake in "0 100000" "-1 100000" "NaN 100000" "1 499" "1 -1"; do
-  if ./run 1 $mistake 2> starts; then exit 1; fi
-  grep -q "stopped: Requires" starts
+# Takes a figure, a cap and a part of the panic, which has to come before any start is drawn.
+check_mistake() {
+  if ./run 1 "$1" "$2" 2> starts; then exit 1; fi
+  grep -q "stopped: $3" starts
   if grep -q drawn starts; then exit 1; fi
-done
+}
+
+for figure in 0 -1 NaN; do check_mistake $figure 100000 ".*each figure has to be positive"; done
+for cap in 499 -1; do check_mistake 1 $cap Requires; done
