@@ -6,7 +6,7 @@ A Markov chain remembers where it started, so an average of many short runs can 
 Add this folder to your project with `stet add DIR local/meet`. Then bring a log density and a way to start, and let tuning choose the settings:
 
 ```stet
-import local/meet { Batch, Model, Tuning }
+import local/meet { Batch, Model, Precision, Tuning }
 import random { Rng }
 
 // A normal target with a mean of 3, and chains that start far from it.
@@ -25,11 +25,24 @@ fn main() {
     }
     :biased(_, unmet) => Console.print("{unmet} pairs didn't meet, so raise the step limit")
   }
+
+  // Or ask for a standard error, and let it choose the number of pairs.
+  precision = Precision.run(
+    model,
+    tuning.settings,
+    seed: 1,
+    figures: [0.001],
+    cap: 100_000,
+    step_limit: tuning.step_limit,
+  )
+
+  Console.print("reached ± 0.001: {precision.is_reached}, with {precision.batch.pairs.size} pairs")
 }
 ```
 ```text
 warm-up: 39 steps, found in 34716 calls
 mean: 3.001 ± 0.003
+reached ± 0.001: true, with 17052 pairs
 ```
 
 By default it averages each coordinate. For anything else, such as a second moment or an event's probability, give the model a `quantities` function. To pass your data to any of the three, write it as in `log_density: log_posterior(_, measurements)`. Outside the target's support, return `-F64.infinity()`.
@@ -61,6 +74,20 @@ A normal target typically takes up to 40,000 calls in one or two dimensions, 500
 - **That every pair of your run meets.** A large run can have one that's far slower than any in the trial, so still look at whether the means are `:unbiased`.
 - **That the proposal is the best one.** It's one covariance for the whole target, which suits a funnel or a curved ridge poorly.
 - **That it stays where your density is defined.** It tries long steps as it learns, so return `-F64.infinity()` there, and not a NaN.
+
+### Asking for a precision
+`Precision.run` takes `figures` and a `cap` in place of a number of pairs. Give the standard error that you want for each quantity, or `F64.infinity()` for one that you don't care about. The cap is the most pairs that it may run in all, and has to be at least 500. A list of the wrong size fails with `WrongNumberOfFigures`, which says how many `quantities` the model has.
+
+| A precision's | What it is |
+|-|-|
+| `batch` | What `Batch.run` gives for your seed and the number of pairs that was chosen, which is at least 100 |
+| `is_reached` | Whether every pair of that batch met, and each standard error is at most your figure |
+
+The number comes from a pilot of 200 pairs or more, which has its own random numbers and counts toward the cap. The batch is then run once. Adding pairs until it looked precise enough would bias the means, since a batch that lacks a quantity's rare large values also has a small standard error. To leave a margin, a batch typically has 1.3 to 2.1 times the pairs that it strictly needs.
+
+- **It can miss, even when the cap has room.** That's likeliest when a few slow pairs hold much of the variance. For x² of a normal with distant starts, 2 or 3 runs in 100 missed.
+- **If it misses, keep the batch.** Trying other seeds, or adding pairs, only after a miss brings some of that bias back. If a miss would matter, ask for smaller figures from the start.
+- **It can't plan for what no pair sees.** An event that's too rare for the pilot gets only 100 pairs, and if those don't see it either, their 0 ± 0 counts as reached. Choose the number of pairs yourself for such a quantity.
 
 ### Results
 [demo/main.stet](demo/main.stet) shows the bias and its correction, on a target with two hills. Build it with `stet build demo/main.stet -o tmp/demo`.
@@ -96,7 +123,7 @@ Poor settings make the estimates noisy or the pairs slow to meet, but add no bia
 - **Spread the starts widely.** Unbiased means right on average over all seeds. If no chain in your batch finds some part of the target, neither the standard error nor the warm-up bound can show it. Chains that share one start and take steps that are far too small can all meet close to it, and their means are then called unbiased. With spread starts, they'd be reported as unmet.
 
 ## What's proved
-These are about calls that return. It isn't proved that a run or a tuning succeeds, or that a pair ever meets.
+These are about calls that return. It isn't proved that a run or a tuning succeeds, that a precision is reached, or that a pair ever meets.
 
 **For any batch, whatever model it came from.** This code never calls your functions.
 - Means are called unbiased, and `warm_up_bound` answers, exactly when every pair met. Each of `means()` is worked out from one value of every pair, met or not.
@@ -113,6 +140,8 @@ These are about calls that return. It isn't proved that a run or a tuning succee
 - No run or merge makes a batch with a seed twice, more seeds than pairs, or a pair that met before its follower moved.
 - Tuned settings come from a trial that ran with their proposal, in which every pair met, and whose lag is at least their warm-up. That warm-up is what `warm_up_needed`'s rule gives for the reported lag and meeting times, and their bound is then within the tolerance. The lag, the samples and the step limit are as the table says, and your own proposal is kept.
 - Learning and the trials are given a seed whose streams don't overlap those of yours, by the formula in seeds.stet. That they draw only from those streams is only tested.
+- A run to a precision never runs more pairs than the cap, counting its pilot's, even if it fails. It says that the precision was reached exactly when every pair of its batch met and each standard error in `means()` is at most its figure.
+- That batch has at least 100 pairs, and is the one that `Batch.run` gives for your seed and that many. The number comes from a pilot whose streams don't overlap those of your seed, by the formula in seeds.stet. That it's a good number is only tested.
 - Each of tuning's chains counts its density calls exactly, and makes no more than it's allowed, even if it fails. Sharing the budget among the chains, and adding up their calls, are only tested.
 
 Stet doesn't carry a package's proofs over to your program, and so it reports these as proved only for the package's own code. To have one proved of the code that you ship, claim it on a function of your own, and run `stet prove`. For example, add these to the program above:
@@ -146,7 +175,8 @@ Everything about probability, and the floating-point arithmetic, which includes 
 - A batch and a tuning read back exactly from JSON.
 - Tuning learns scales from 1e-9 to 1e9, a correlation of 0.999 and the eight schools, and runs with its settings get the right means. A trial has as many pairs as its tolerance needs, and its share accepted matches a known one.
 - Counted from outside a built program, tuning makes just the density calls that it reports and stays within its budget, however it ends. It ends the same way on one core and on four.
-- Tuning shares no stream with runs whose seeds are within 1,000 of its own.
+- Tuning and a pilot share no stream with runs whose seeds are within 1,000 of their own.
+- A precision is reached on a normal target and the eight schools, with a standard error of at least half the hardest figure. A rare event's chance is right on average over 1,000 seeds. Counted from outside a built program, the starts that are drawn stay within the cap, and the result is the same on one core and on four.
 
 ## What's checked at run time
 The proposal, and every answer from your functions, are checked. A NaN fails the run.
@@ -155,4 +185,4 @@ A batch that's read from JSON is refused if it has a seed twice, more seeds than
 
 Nothing checks the theory's conditions on your target: that long meeting times are rare enough, and that your quantities have a little more than a finite variance.
 
-The methods are from Jacob, O'Leary and Atchadé (2020), Biswas, Jacob and Vanetti (2019), and Wang, O'Leary and Jacob (2021). The source cites each where it's used.
+The methods are from Jacob, O'Leary and Atchadé (2020), Biswas, Jacob and Vanetti (2019), Wang, O'Leary and Jacob (2021), and Stein (1945). The source cites each where it's used.
