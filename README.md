@@ -123,28 +123,37 @@ Poor settings make the estimates noisy or the pairs slow to meet, but add no bia
 - **Spread the starts widely.** Unbiased means right on average over all seeds. If no chain in your batch finds some part of the target, neither the standard error nor the warm-up bound can show it. Chains that share one start and take steps that are far too small can all meet close to it, and their means are then called unbiased. With spread starts, they'd be reported as unmet.
 
 ## What's proved
-These are about calls that return. It isn't proved that a run or a tuning succeeds, that a precision is reached, or that a pair ever meets.
+The proofs are about bookkeeping: which pairs are run, which are kept, and what's said of them. They hold for any model, since the prover takes your `log_density`, `start` and `quantities` as unknown functions. They don't show that a run or a tuning succeeds, that a precision is reached, or that a pair ever meets.
 
-**For any batch, whatever model it came from.** This code never calls your functions.
-- Means are called unbiased, and `warm_up_bound` answers, exactly when every pair met. Each of `means()` is worked out from one value of every pair, met or not.
-- `warm_up_bound` averages the paper's term, `max(0, ceil((meeting time - lag - steps) / lag))`, over every pair. No other setting comes into it.
-- One step before `warm_up_needed`'s answer, that bound isn't within the tolerance. At the answer it is, or else every pair has met by then. It answers exactly when every pair met and there are enough of them for the tolerance.
-- A merge keeps every pair of both batches, and a refused merge changes nothing. It refuses a repeated seed, and seeds whose streams overlap by the formula in [seeds.stet](estimates/seeds.stet).
-- The whole-number weights in the correction and in the warm-up bound count what their definitions say.
-
-**For your model too.** This code does call your `log_density`, `start` and `quantities`. The prover takes them as unknown functions, so these rest on nothing about the demo's model or any other.
-- Once two chains have met, they stay exactly equal. A meeting is recorded at the first step that leaves them at the same point, with no coordinate at the follower's starting value.
+**Chains and runs**
+- Once two chains have met, they stay exactly equal. They meet at the first step that leaves them at the same point, with no coordinate still at the follower's starting value.
 - In every step, the leading chain lands exactly where an uncoupled one would with the same random numbers.
-- A pair is run once, with your settings, and is reported as met just if its chains met. It never passes the step limit, and is reported as unmet only at the limit.
-- A run has as many pairs as you asked for, and pair i is the one that `random.stream(seed, i)` gives. It records the seed, the settings and the model's name that were used.
-- No run or merge makes a batch with a seed twice, more seeds than pairs, or a pair that met before its follower moved.
-- Tuned settings come from a trial that ran with their proposal, in which every pair met, and whose lag is at least their warm-up. That warm-up is what `warm_up_needed`'s rule gives for the reported lag and meeting times, and their bound is then within the tolerance. The lag, the samples and the step limit are as the table says, and your own proposal is kept.
-- Learning and the trials are given a seed whose streams don't overlap those of yours, by the formula in seeds.stet. That they draw only from those streams is only tested.
-- A run to a precision never runs more pairs than the cap, counting its pilot's, even if it fails. It says that the precision was reached exactly when every pair of its batch met and each standard error in `means()` is at most its figure.
-- That batch has at least 100 pairs, and is the one that `Batch.run` gives for your seed and that many. The number comes from a pilot whose streams don't overlap those of your seed, by the formula in seeds.stet. That it's a good number is only tested.
-- Each of tuning's chains counts its density calls exactly, and makes no more than it's allowed, even if it fails. Sharing the budget among the chains, and adding up their calls, are only tested.
+- A pair is reported as met just if its chains met, and a slow one is never started again. It never passes the step limit, and is reported as unmet only at the limit.
+- A run has as many pairs as you asked for. Pair i is run with your settings and the random numbers of `random.stream(seed, i)`. The batch records that seed, those settings and the model's name.
 
-Stet doesn't carry a package's proofs over to your program, and so it reports these as proved only for the package's own code. To have one proved of the code that you ship, claim it on a function of your own, and run `stet prove`. For example, add these to the program above:
+**Results and merges**
+- Means are called unbiased, and `warm_up_bound` answers, exactly when every pair met. Each mean is worked out from one value of every pair, met or not.
+- `warm_up_bound(steps)` averages `max(0, ceil((meeting time - lag - steps) / lag))` over every pair.
+- `warm_up_needed` answers exactly when every pair met and there are enough of them for the tolerance. One step before its answer, the bound isn't within the tolerance. At the answer it is, or else every pair has met by then.
+- A merge keeps every pair of both batches, and a refused merge changes nothing. It refuses a repeated seed, and two seeds that would run some of the same pairs.
+- No run or merge makes a batch with a seed twice, more seeds than pairs, or a pair that met before its follower moved.
+
+**Tuning**
+- The settings come from a trial that was given their proposal, has a meeting time for every pair, and has a lag of at least their warm-up. That those are the times when its pairs really met is only tested.
+- The warm-up is what `warm_up_needed` would give for that trial, and the trial's bound is then within the tolerance. The lag, the samples and the step limit are as the table under "Tuning" says, and your own proposal is kept.
+- Tuning is given a seed that shares no random numbers with a run of your seed. That it draws from nowhere else is only tested.
+- Each chain tries no more points than its share of the budget allows, even if it fails. The rest of keeping to the budget is only tested: that a point costs one density call, and that the starts and the shares add up.
+
+**Asking for a precision**
+- The pilot and the batch together never have more pairs than the cap, even if the run fails. That neither runs extra pairs and drops them is only tested.
+- The precision is said to be reached exactly when every pair of the batch met and each standard error in `means()` is at most its figure.
+- The batch has at least 100 pairs, and is the one that `Batch.run` gives for your seed and that many. The number comes from a pilot that shares no random numbers with it. That it's a good number is only tested.
+
+**These rules rest on two things that are only tested.**
+- That the numbers are right. That means that chains take Metropolis steps with your proposal, that a pair averages the right points and adds the right correction, and that means and standard errors are worked out properly. Of the correction, only its whole-number weights are proved.
+- That `random.stream` follows the formula in [seeds.stet](estimates/seeds.stet), which is how the proofs tell whether two seeds share pairs or random numbers.
+
+Stet doesn't carry a package's proofs over to your program. To have one of these rules proved of the code that you ship, claim it on a function of your own, and run `stet prove`. For example, add these to the program under "Using it":
 
 ```stet
 fn step(edit chains: meet.Chains) {
