@@ -11,7 +11,7 @@ All of it went through built callers that aren't committed, on four cores.
 - A rare NaN in a run, a tuning and a precision, which each gave the same failure on one core as on four.
 
 ### Bug: a run that has already failed goes on for minutes before it says so
-**Input.** A coin's chance of heads, from 5,000 tosses. The density forgets to return `-F64.infinity()` below 0, which about one pair in a thousand finds.
+**Input.** A coin's chance of heads, from 5,000 tosses. The density forgets to return `-F64.infinity()` below 0, and a step seldom goes there: a run of 500 pairs succeeds, in 3.5 s.
 
 ```stet
 import local/meet { Batch, Model, Settings }
@@ -33,7 +33,7 @@ fn main() {
 
 **Right answer.** It fails with "the log density is NaN or positive infinity at [-0.000856538987634322]" in about 6 s. That's what the same call does with 1,000 pairs. The bad pair is among those, and one bad answer fails the whole batch, so no later pair can change the result.
 
-**What it did.** It gave that same failure after 201 s (800 s of CPU), which is some 70% of what a good run of that size would take. The wait grows with the number of pairs. `Precision.run` does it too when its pilot misses the NaN: with a cap of a million and a cheap density, it failed after 16 s, where a good run of a million pairs took 19 s.
+**What it did.** It gave that same failure after 201 s (800 s of CPU). The wait grows with the number of pairs. `Precision.run` does it too when its pilot misses the NaN: with a cap of a million and a cheap density, it failed after 16 s, where a good run of a million pairs took 19 s.
 
 ### Gaps for the owner to decide
 README.md or NOTES.md names each of these, so I don't count them as bugs. But each could hurt a user, and the first three give a wrong mean that's called unbiased, with the precision reached. Unless it says otherwise, the settings are tuned, and the cap is 100,000.
