@@ -52,3 +52,75 @@ In a scratch copy, each of these slips left all 83 claims proved. README.md now 
 - A trial reports `lag + 1` as every meeting time.
 - A batch runs an extra pair and drops it, which would pass the cap.
 - Each point costs two density calls, which would pass the budget.
+
+## 2027-01-09, a second review, at ffc1d33
+I found two more bugs. The first review's bug and gaps are still open, since no code has changed.
+
+### What I tried
+I looked where the first review didn't, through built callers that aren't committed, on four cores with 24 GB.
+- Tuning in up to 100 dimensions: cubes, a simplex, starts in a corner, rings, heavy tails, scales from 1e-6 to 1e6 in one target, and a line fitted to raw timestamps.
+- Tolerances from 5e-324 to 1e300, with the memory that they take. Every budget from 1 to 50,000 on one normal: none reported more calls than its budget, and none failed where a smaller one had succeeded.
+- Covariance proposals that are singular.
+- 5,120 pairs, met and unmet, against estimates worked out from `Chains` that were copied at each step, over 256 mixes of lag, warm-up, samples and step limit. All agreed.
+- A batch's JSON rewritten by Python, with keys sorted, added or repeated, and with values out of range. A batch merged with itself, a density that runs a batch of its own, and `stet release` of a caller.
+
+### Bug 1: a singular covariance is often accepted, and can give a wrong mean that's called unbiased
+**Input.** A standard normal in two dimensions, and a proposal whose determinant is exactly 0.
+
+```stet
+import local/meet { Batch, Model, Settings }
+import math
+import random { Rng }
+
+fn log_density(point: [F64]) -> F64 { -math.dot(point, point) / 2.0 }
+fn start(edit _rng: Rng) -> List<F64> { [3.0, -3.0] }
+
+fn main() {
+  model = Model { name: "normal", dimensions: 2, log_density, start }
+  settings = Settings {
+    proposal: :covariance([[2.0, 2.0], [2.0, 2.0]]),
+    lag: 50,
+    warm_up: 10,
+    samples: 200,
+  }
+
+  batch = Batch.run(model, settings, seed: 1, pairs: 100, step_limit: 1_000_000)
+  if batch.means() is :unbiased(means) {
+    for mean in means { Console.print("{mean.mean} ± {mean.standard_error}") }
+  }
+}
+```
+
+**Right answer.** It fails with "the covariance matrix has to be finite and positive definite", as it does with 1.0 in place of each 2.0. Such steps stay on a line, so no chain can cover the target, and README.md says that the proposal is checked.
+
+**What it did.** It gave 2.972 ± 0.023 and -3.028 ± 0.023, called unbiased, for means of 0. That takes a shared start, which README.md warns about. With starts from -2 to 2, it ran all 100 pairs to the limit and called them unmet, for which README.md's advice is to raise the limit.
+
+It isn't one odd matrix. `[[v, v], [v, v]]` was accepted for 25 of the whole numbers from 1 to 100. So were 392 of 1,000 sample covariances of three points in three dimensions, which are all singular apart from rounding. `Tuning.run` and `json.decode<Batch>` accept the matrix above too.
+
+### Bug 2: with a small tolerance, tuning takes many gigabytes for a trial that it can't pay for
+**Input.** A standard normal in 100 dimensions, with starts from -2 to 2, and `Tuning.run(model, seed: 1, budget: 10_000_000, tolerance: 0.000001)`.
+
+**Right answer.** It fails with `OutOfBudget`, in seconds and with little memory. README.md says that it fails that way when the tolerance needs too many pairs, and NOTES.md that it doesn't begin work that it can't pay for. What's left after learning is about 6 calls for each pair, and these pairs take thousands of steps to meet.
+
+**What it did.** It had taken 15 GB after 7.5 s, when I killed it to spare the machine. The other rows suggest that it needs 50 GB, so it would crash in place of failing, though I didn't let it get that far.
+
+| Tolerance | Peak memory | How it ended |
+|-|-|-|
+| 0.01 | 52 MB | Tuned, in 5.2 million calls |
+| 0.0001 | 505 MB | Out of budget, with 9,074 pairs unmet |
+| 0.00001 | 5 GB | Out of budget, with all 100,000 pairs unmet |
+| 0.000005 | 10 GB | Out of budget, with all 200,000 pairs unmet |
+| 0.000001 | Over 15 GB | I killed it |
+| 0.0000001 | 51 MB | Out of budget, in 1 s |
+
+In 20 dimensions, a tolerance of 0.000001 and a budget of 5 million took 3.5 GB to fail.
+
+### More gaps for the owner to decide
+README.md names each of these in general terms, so I don't count them as bugs. The first two are wrong answers with tuned settings and widely spread starts, which is all that README.md asks of a user.
+1. **Eight schools, in its textbook (centered) form, gives a wrong mean with the precision reached.** It's the tests' model, with the schools' own effects as coordinates, and starts from -2 to 2. By numerical integration, tau's mean is 3.598. I used seeds 1 to 20, a budget of 100 million, a figure of 0.1 for tau and a cap of 1,000.
+   - Eight runs reached the precision, and all gave 3.84 to 3.98. Seed 18 gave 3.950 ± 0.030, which is 12 standard errors off. Four more missed, and eight tunings failed, three of them with over 90% of the budget left.
+   - The warm-up is too short as well. The chance that log tau is below -1 is 0.075, but after seed 2's warm-up of 8,883 steps, none of 2,000 ordinary chains was there. The tolerance was 0.01.
+   - README.md only says that the proposal suits a funnel poorly, and that poor settings add no bias. Should it warn that a funnel can be confidently wrong?
+2. **A narrow hill is left out even with starts all around it.** Take an equal mix of two normals at 0 in 10 dimensions, with standard deviations of 1 and 0.1, so that x² has a mean of 0.505. With starts from -2 to 2 and 1,000 pairs, seeds 1 to 6 all gave 0.99 to 1.00 ± 0.006, called unbiased.
+3. **Tuning fails on two hills that a chain can easily cross between.** With unit normals at -30 and 30, in one dimension, and starts from -30 to 30, seeds 1 to 3 each spent 50 million calls and had unmet pairs. With a step size of 60 as my own proposal, each tuned in under 71,000. README.md blames the hills, and doesn't suggest that.
+4. **Ordinary starts can be "very far out".** A straight line through 100 daily readings, against Unix time, failed to tune in 100 million calls with starts from -2 to 2. With every start at 0, it took 286,000.
