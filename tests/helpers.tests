@@ -92,3 +92,15 @@ pub fn has_chance(trials: [Bool], chance: F64) -> Bool {
 pub fn chained_covariance(dimensions: Size) -> List<List<F64>> {
   List.filled_by(dimensions, i => List.filled_by(dimensions, j => 0.25 * 0.6.powi((i - j).abs())))
 }
+
+// The covariance of this many standard normal points, after each coordinate is put in its units.
+pub fn sample_covariance(edit rng: Rng, count: Size, units: [F64]) -> List<List<F64>> {
+  points = List.filled_by(count, _ => units.map(unit => unit * rng.normal()))
+  deviations = List.filled_by(units.size, i => {
+    values = points.map(point => point[i])
+    mean = mean_of(values)
+    values.map(value => value - mean)
+  })
+
+  deviations.map(first => deviations.map(second => math.dot(first, second) / F64(count - 1)))
+}
