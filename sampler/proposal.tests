@@ -1,3 +1,5 @@
+import random { Rng }
+
 const covariance: List<List<F64>> = [[4.0, 2.0, -1.0], [2.0, 3.0, 0.5], [-1.0, 0.5, 2.0]]
 
 test "step sizes are standard deviations" {
@@ -43,4 +45,42 @@ test "a covariance has to be positive definite" {
 test "a covariance has to be symmetric, apart from rounding" {
   expect Scale(:covariance([[1.0, each(0.0, F64.nan())], [0.5, 1.0]]), 2) fails :not_symmetric
   expect Scale(:covariance([[1.0, 0.1 + 0.2], [0.3, 1.0]]), 2) succeeds
+}
+
+type Dimensions = Int where 2 <= it <= 40
+
+// The covariance of a sum of independent steps in this many random directions. Their lengths differ
+// by up to a factor of a million, and the coordinates' units by up to 1e280.
+fn spanning(directions: Size, dimensions: Size, edit rng: Rng) -> List<List<F64>> {
+  lengths = List.filled_by(directions, _ => 10.0.pow(-6.0 * rng.float()))
+  parts = List.filled_by(dimensions, _ => {
+    unit = 10.0.pow(280.0 * rng.float() - 140.0)
+    lengths.map(length => unit * length * rng.normal())
+  })
+
+  parts.map(first => parts.map(second => math.dot(first, second)))
+}
+
+test "steps that leave out any direction are refused, until each coordinate has a little more" (
+  seed: Int,
+  dimensions: Dimensions,
+) {
+  var rng = random.new(seed)
+  for directions in [1, rng.between(1, dimensions - 1), dimensions - 1] {
+    var rows = spanning(directions, dimensions, edit rng)
+    expect Scale(:covariance(rows), dimensions) fails :not_positive_definite
+    expect not is_usable(:covariance(rows))
+
+    for i in 0..dimensions { rows[i][i] *= 1.0 + 1e-12 }
+    expect Scale(:covariance(rows), dimensions) succeeds
+    expect is_usable(:covariance(rows))
+  }
+}
+
+test "two coordinates that move as one are refused at every size that an F64 has" (mantissa: u16) {
+  for exponent in -1074..=1007 {
+    v = (1.0 + F64(mantissa)).ldexp(exponent)
+    expect Scale(:covariance([[v, v], [v, v]]), 2) fails :not_positive_definite
+    expect Scale(:covariance([[v, 0.0], [0.0, v]]), 2) succeeds
+  }
 }

@@ -1,3 +1,6 @@
+import random
+import ../sampler/proposal { Scale }
+
 fn suited(points: [List<F64>]) -> Shape { Shape.suited_to(points) else panic("it isn't usable") }
 
 test "steps have the points' covariance, times 2.38 squared over the dimensions" {
@@ -26,4 +29,22 @@ test "shapes are close only if they're within a factor of two in every direction
 
   factor = each(0.49, 0.51, 1.0, 1.99, 2.01)
   expect tight.times(factor)?.is_close_to(tight) == (0.5 < factor < 2.0)
+}
+
+type Dimensions = Int where 2 <= it <= 30
+
+test "what's learned is a proposal that a run accepts, however few directions the points cover" (
+  seed: Int,
+  dimensions: Dimensions,
+) {
+  var rng = random.new(seed)
+  units = List.filled_by(dimensions, _ => 10.0.pow(200.0 * rng.float() - 100.0))
+  corners = List.filled_by(rng.between(2, dimensions), _ => units.map(unit => unit * rng.normal()))
+
+  // Chains that seldom move repeat their points, whose rounding errors then add up.
+  var shape = suited(List.filled_by(2000, _ => corners[rng.below(corners.size)]))
+  for _ in 0..50 {
+    expect Scale(shape.proposal(), dimensions) succeeds
+    shape = shape.times(0.8) else panic("shorter steps should be usable too")
+  }
 }
