@@ -17,6 +17,7 @@ None.
 11. A run to a precision never runs more pairs than my cap, counting those that it only uses to choose.
 12. It says that the precision was reached just when the batch that I get shows that it was.
 13. Asking for a precision doesn't bias a mean: the batch's own pairs have no say in how many it has.
+14. No chain ever runs on a covariance that's singular, exactly or apart from rounding.
 
 ## Other rules
 - The only sampler is random-walk Metropolis on real vectors, with normal steps.

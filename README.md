@@ -117,6 +117,8 @@ Write them as `Settings { proposal: :step_size(2.0), lag: 50, warm_up: 10, sampl
 | `warm_up` | How many steps it takes before its first sample |
 | `samples` | How many of its points in a row are averaged |
 
+A covariance that's singular, exactly or apart from rounding, fails with `:not_positive_definite`, since its steps can't reach the whole target. The cut-off is that **every eigenvalue of its correlation matrix has to be above 1e-13**, which doesn't depend on your units. In two dimensions, that's a correlation more than 1e-13 from ±1. To estimate a covariance, you need more points than dimensions.
+
 Poor settings make the estimates noisy or the pairs slow to meet, but add no bias. Run a small trial batch, set `lag` and `warm_up` to its `warm_up_needed(0.01)` and `samples` to ten times that, and then run with a new seed. Don't trust a trial whose lag is shorter than its answer, since with few pairs that can be far too low.
 
 - **If a pair is unmet, raise the limit and keep the seed.** The pairs that met stay as they were. Trying seeds until every pair meets would bring the bias back.
@@ -182,6 +184,7 @@ Everything about probability, and the floating-point arithmetic, which includes 
 - The warm-up bound never rises. It's above the true distance, which is worked out on a grid, and a chain really is within the tolerance after the warm-up that's said to be needed.
 - A run's streams differ, and `random.stream` follows the formula that a merge relies on. Seeds that are counted off, as 1, 2, 3, aren't refused.
 - A batch and a tuning read back exactly from JSON.
+- A singular covariance is refused, whatever its rank and its units, in up to 40 dimensions. One that's just past the cut-off is accepted, and so is what tuning learns.
 - Tuning learns scales from 1e-9 to 1e9, a correlation of 0.999 and the eight schools, and runs with its settings get the right means. A trial has as many pairs as its tolerance needs, and its share accepted matches a known one.
 - Counted from outside a built program, tuning makes just the density calls that it reports and stays within its budget, however it ends. It ends the same way on one core and on four.
 - Tuning and a pilot share no stream with runs whose seeds are within 1,000 of their own.

@@ -23,6 +23,10 @@ ProposalError is Shown {
 // below its diagonal may differ by this much.
 const symmetry_tolerance = 1e-6
 
+// A covariance counts as singular unless every eigenvalue of its correlation matrix is above this.
+// Rounding leaves a singular one's at about 1e-15, and tuning's ridge puts its own at 1e-12.
+const singular_cut_off = 1e-13
+
 // A checked proposal, as the lower triangular matrix that turns standard normal noise into a step.
 // Row i of `below` is what lies to the left of `diagonal[i]`, and is empty if that's all zeros.
 pub type Scale { diagonal: List<F64>, below: List<List<F64>> }
@@ -32,7 +36,7 @@ pub fn Scale.new(proposal: Proposal, dimensions: Size) -> Scale fails ProposalEr
   scale = match proposal {
     :step_size(size) => uncorrelated(List.filled(dimensions, size))
     :step_sizes(sizes) => uncorrelated(sizes)
-    :covariance(rows) => cholesky(rows)
+    :covariance(rows) => correlated(rows)
   }
 
   if scale.diagonal.size != dimensions { fail :wrong_size }
@@ -78,9 +82,30 @@ fn uncorrelated(sizes: [F64]) -> Scale fails ProposalError {
   Scale { diagonal: sizes, below: List.filled(sizes.size, List<F64>()) }
 }
 
-fn cholesky(matrix: [List<F64>]) -> Scale fails ProposalError {
+fn correlated(matrix: [List<F64>]) -> Scale fails ProposalError {
   if matrix.any(entries => entries.size != matrix.size) { fail :wrong_size }
+  scale = cholesky(matrix) else fail :not_positive_definite
+  if is_singular(matrix) { fail :not_positive_definite }
+  if not is_symmetric(matrix) { fail :not_symmetric }
+  scale
+}
 
+// Lowering the diagonal lowers every eigenvalue by as much. A cut-off on the variances that are
+// left in `cholesky` wouldn't do, since a small one magnifies the rounding in those that follow it.
+fn is_singular(matrix: [List<F64>]) -> Bool {
+  sizes = List.filled_by(matrix.size, i => matrix[i][i].sqrt())
+  lowered = List.filled_by(matrix.size, i => {
+    List.filled_by(i, j => matrix[i][j] / sizes[i] / sizes[j]) + [1.0 - singular_cut_off]
+  })
+
+  not is_positive_definite(lowered)
+}
+
+// For a singular matrix, rounding decides this. So to check a proposal, call `is_usable`.
+pub fn is_positive_definite(matrix: [List<F64>]) -> Bool { cholesky(matrix) is not none }
+
+// It only reads the lower triangle, and returns none if that isn't finite and positive definite.
+fn cholesky(matrix: [List<F64>]) -> Scale? {
   var diagonal = List<F64>(), below = List<List<F64>>()
   for i, entries in matrix {
     var row = List<F64>()
@@ -89,12 +114,11 @@ fn cholesky(matrix: [List<F64>]) -> Scale fails ProposalError {
     }
 
     variance_left = entries[i] - math.dot(row, row)
-    if not is_positive_and_finite(variance_left) { fail :not_positive_definite }
+    if not is_positive_and_finite(variance_left) { return none }
     diagonal.push(variance_left.sqrt())
     below.push(row)
   }
 
-  if not is_symmetric(matrix) { fail :not_symmetric }
   Scale { diagonal, below }
 }
 

@@ -65,6 +65,13 @@ test "ten points in ten dimensions are too few, and twenty are enough" {
   expect accepted_estimates(20, [1.0; 10]) == 1000
 }
 
+test "the cut-off is 1e-13, in any units" {
+  (a, b, sign) = (each(1e-150, 1.0, 3e150), each(7e-150, 1.0, 1e150), each(1.0, -1.0))
+  gap = each(0.9e-13, 1.1e-13)
+  between = sign * a * b * (1.0 - gap)
+  expect is_accepted([[a * a, between], [between, b * b]]) == (gap > 1e-13)
+}
+
 test "a high correlation, or units that are far apart, don't make a covariance singular" {
   expect is_accepted([[1.0, 0.999_999_999], [0.999_999_999, 1.0]])
   expect is_accepted([[1e-18, 0.5], [0.5, 1e18]])

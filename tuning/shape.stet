@@ -2,13 +2,14 @@
 
 import math
 import ../sampler/model { Count }
-import ../sampler/proposal { Proposal, is_usable }
+import ../sampler/proposal { Proposal, is_positive_definite, is_usable }
 
 // A step's covariance matrix. Each function that makes one returns none if a chain couldn't use it,
 // as when a variance is too large or too small for an F64.
 pub type Shape { rows: List<List<F64>> }
 
-// Each variance is raised by this share, so that rounding can't leave the matrix singular.
+// Each variance is raised by this share, which keeps the matrix clear of the cut-off for a singular
+// one.
 const ridge = 1e-12
 
 // Steps of size 1 in each coordinate.
@@ -53,7 +54,7 @@ pub fn Shape.proposal(self) -> Proposal { :covariance(@rows) }
 
 // A matrix is positive definite just if it gives every direction a positive variance.
 fn Shape.is_under_twice(self, other: Shape) -> Bool {
-  is_usable(:covariance(matrix(@rows.size, (i, j) => other.rows[i][j] - @rows[i][j] / 4.0)))
+  is_positive_definite(matrix(@rows.size, (i, j) => other.rows[i][j] - @rows[i][j] / 4.0))
 }
 
 fn Shape.if_usable(take rows: List<List<F64>>) -> Shape? {
