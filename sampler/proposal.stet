@@ -83,7 +83,7 @@ fn uncorrelated(sizes: [F64]) -> Scale fails ProposalError {
 }
 
 fn correlated(matrix: [List<F64>]) -> Scale fails ProposalError {
-  if matrix.any(entries => entries.size != matrix.size) { fail :wrong_size }
+  if not is_square(matrix) { fail :wrong_size }
   scale = cholesky(matrix) else fail :not_positive_definite
   if is_singular(matrix) { fail :not_positive_definite }
   if not is_symmetric(matrix) { fail :not_symmetric }
@@ -93,9 +93,13 @@ fn correlated(matrix: [List<F64>]) -> Scale fails ProposalError {
 // Lowering the diagonal lowers every eigenvalue by as much. A cut-off on the variances that are
 // left in `cholesky` wouldn't do, since a small one magnifies the rounding in those that follow it.
 fn is_singular(matrix: [List<F64>]) -> Bool {
+  require is_square(matrix)
+
   sizes = List.filled_by(matrix.size, i => matrix[i][i].sqrt())
   lowered = List.filled_by(matrix.size, i => {
-    List.filled_by(i, j => matrix[i][j] / sizes[i] / sizes[j]) + [1.0 - singular_cut_off]
+    List.filled_by(matrix.size, j => {
+      if i == j { 1.0 - singular_cut_off } else { matrix[i][j] / sizes[i] / sizes[j] }
+    })
   })
 
   not is_positive_definite(lowered)
@@ -104,8 +108,10 @@ fn is_singular(matrix: [List<F64>]) -> Bool {
 // For a singular matrix, rounding decides this. So to check a proposal, call `is_usable`.
 pub fn is_positive_definite(matrix: [List<F64>]) -> Bool { cholesky(matrix) is not none }
 
-// It only reads the lower triangle, and returns none if that isn't finite and positive definite.
+// This is none unless the matrix is finite and positive definite, going by its lower triangle.
 fn cholesky(matrix: [List<F64>]) -> Scale? {
+  if not is_square(matrix) { return none }
+
   var diagonal = List<F64>(), below = List<List<F64>>()
   for i, entries in matrix {
     var row = List<F64>()
@@ -121,6 +127,8 @@ fn cholesky(matrix: [List<F64>]) -> Scale? {
 
   Scale { diagonal, below }
 }
+
+fn is_square(matrix: [List<F64>]) -> Bool { matrix.all(row => row.size == matrix.size) }
 
 fn is_symmetric(matrix: [List<F64>]) -> Bool {
   every i in 0..matrix.size {
