@@ -79,10 +79,16 @@ pub fn Batch.run(
     result.model_name == model.name and identical(result.settings, settings)
   }
 
-  // Each pair has its own stream of the caller's seed, and the caller's limit.
+  // Each pair has its own stream of the caller's seed, and the caller's proposal and limit.
   claim if succeeds {
-    every index, pair in result.pairs {
-      if run_pair(model, settings, step_limit, random.stream(seed, index)) returns alone {
+    Scale(settings.proposal, model.dimensions) returns scale and every index, pair in result.pairs {
+      if run_pair(
+        model,
+        settings,
+        Frozen.of(scale),
+        step_limit,
+        random.stream(seed, index),
+      ) returns alone {
         identical(pair, alone)
       }
     }
@@ -97,10 +103,10 @@ pub fn Batch.run(
 
   fewest_steps = settings.fewest_steps()
   if step_limit < fewest_steps { fail StepLimitTooLow { fewest_steps } }
-  _ = Scale(settings.proposal, model.dimensions)  // The batch keeps the proposal, so check it here.
+  scale = Frozen.of(Scale(settings.proposal, model.dimensions))
 
   finished = parallel.filled_by(pairs, index => {
-    run_pair(model, settings, step_limit, random.stream(seed, index))
+    run_pair(model, settings, scale, step_limit, random.stream(seed, index))
   })
 
   if not have_same_quantities(finished) { fail ModelError.uneven_quantities }

@@ -11,9 +11,9 @@
 
 import math { ExactSum }
 import random { Rng }
-import ../sampler/chains { Chains }
+import ../sampler/chains { Chains, start_chains }
 import ../sampler/model { Count, Model, ModelError, count_quantities, quantities_at }
-import ../sampler/proposal { Proposal }
+import ../sampler/proposal { Proposal, Scale }
 
 // Any choice gives an unbiased estimate. A poor one gives a noisy one, or chains that are slow to
 // meet.
@@ -51,7 +51,14 @@ pub fn has_finite_numbers(pair: Pair) -> Bool {
   pair.uncorrected.all(x => x.is_finite()) and estimate_of(pair).all(x => x.is_finite())
 }
 
-pub fn run_pair(model: Model, settings: Settings, step_limit: Count, take rng: Rng) -> Pair {
+// The scale is that of the settings' proposal.
+pub fn run_pair(
+  model: Model,
+  settings: Settings,
+  scale: Frozen<Scale>,
+  step_limit: Count,
+  take rng: Rng,
+) -> Pair {
   require step_limit >= settings.fewest_steps()
 
   claim if succeeds and result.outcome is :met(time, _) { settings.lag < time <= step_limit }
@@ -61,19 +68,19 @@ pub fn run_pair(model: Model, settings: Settings, step_limit: Count, take rng: R
   claim before follow(step_limit: limit) { limit == step_limit }
 
   // The pair is reported as it ended. Running a slow one again would bring the bias back.
-  claim Chains.new.calls.size <= 1 and follow.calls.size <= 1
+  claim start_chains.calls.size <= 1 and follow.calls.size <= 1
   claim if succeeds {
     any follow returned pair { identical(pair, result) }
   }
 
-  // It runs with the caller's settings and generator.
-  claim before Chains.new(proposal: proposal, lag: lag, rng: generator) {
-    identical(proposal, settings.proposal) and lag == settings.lag and identical(generator, rng)
+  // It runs with the caller's scale, settings and generator.
+  claim before start_chains(scale: used, lag: lag, rng: generator) {
+    identical(used, scale) and lag == settings.lag and identical(generator, rng)
   }
 
   claim before follow(settings: used) { identical(used, settings) }
 
-  var chains = Chains(model, settings.proposal, settings.lag, rng)
+  var chains = start_chains(model, scale, settings.lag, rng)
   follow(model, settings, step_limit, edit chains)
 }
 

@@ -2,6 +2,10 @@ import sim
 import tasks
 import ../tests/helpers { exponential_from, has_mean, mean_of, normal_from }
 
+fn run_alone(model: Model, settings: Settings, step_limit: Count, take rng: Rng) -> Pair {
+  run_pair(model, settings, Frozen.of(Scale(settings.proposal, model.dimensions)), step_limit, rng)
+}
+
 type Few = Int where 1 <= it <= 12
 
 fn short(lag: Count, warm_up: Size, samples: Count) -> Settings {
@@ -42,7 +46,7 @@ fn plain_estimate(
 
 test "the running sums agree with the definition" (seed: u32, lag: Few, first: Few, samples: Few) {
   (model, settings) = (normal_from([12.0]), short(lag, first - 1, samples))
-  pair = run_pair(model, settings, 300, random.new(seed))
+  pair = run_alone(model, settings, 300, random.new(seed))
   (average, estimate) = plain_estimate(model, settings, 300, random.new(seed))
   expect pair.uncorrected[0].is_near(average, 1e-10) and corrected(pair)[0].is_near(estimate, 1e-10)
 }
@@ -54,10 +58,10 @@ test "at every step limit, an unmet pair has all of the correction that it had r
   samples: Few,
 ) {
   (model, settings) = (normal_from([30.0]), short(lag, first - 1, samples))
-  met_at = run_pair(model, settings, 1000, random.new(seed)).meeting_time()
+  met_at = run_alone(model, settings, 1000, random.new(seed)).meeting_time()
     else panic("the pair should have met")
   for step_limit in settings.fewest_steps()..met_at {
-    pair = run_pair(model, settings, step_limit, random.new(seed))
+    pair = run_alone(model, settings, step_limit, random.new(seed))
     :unmet([truncated]) = pair.outcome else panic("the pair shouldn't have met yet")
     (average, estimate) = plain_estimate(model, settings, step_limit, random.new(seed))
     expect pair.uncorrected[0].is_near(average, 1e-10) and truncated.is_near(estimate, 1e-10)
@@ -69,7 +73,7 @@ fn moments(point: [F64]) -> List<F64> { [point[0], point[0] * point[0]] }
 test "the correction removes the bias of a bad start" {
   model = Model { ..exponential_from(5.0), quantities: moments }
   settings = each(short(1, 0, 1), short(3, 2, 7), short(20, 1, 4))
-  pairs = List.filled_by(8000, index => run_pair(model, settings, 1000, random.stream(1, index)))
+  pairs = List.filled_by(8000, index => run_alone(model, settings, 1000, random.stream(1, index)))
   expect mean_of(pairs.map(pair => pair.uncorrected[0])) > 2.5
   expect has_mean(pairs.map(pair => corrected(pair)[0]), 1.0)
   expect has_mean(pairs.map(pair => corrected(pair)[1]), 2.0)
@@ -77,11 +81,11 @@ test "the correction removes the bias of a bad start" {
 
 test "a pair may meet on its last step, and is unmet with one step fewer" (seed: u32) {
   (model, settings) = (normal_from([12.0]), short(2, 0, 2))
-  pair = run_pair(model, settings, 1000, random.new(seed))
+  pair = run_alone(model, settings, 1000, random.new(seed))
   time = pair.meeting_time() else panic("the pair should have met")
-  expect run_pair(model, settings, time, random.new(seed)) == pair
+  expect run_alone(model, settings, time, random.new(seed)) == pair
   if time > 2 {
-    expect run_pair(model, settings, time - 1, random.new(seed)).outcome is :unmet(_)
+    expect run_alone(model, settings, time - 1, random.new(seed)).outcome is :unmet(_)
   }
 }
 
@@ -89,7 +93,7 @@ fn constant(_point: [F64], value: F64) -> List<F64> { [value] }
 fn positives(point: [F64]) -> List<F64> { point.filter(x => x > 0.0) }
 
 fn run_with(take quantities: fn([F64]) -> List<F64>) -> Pair {
-  run_pair(Model { ..normal_from([1.0]), quantities }, short(1, 0, 100), 1000, random.new(1))
+  run_alone(Model { ..normal_from([1.0]), quantities }, short(1, 0, 100), 1000, random.new(1))
 }
 
 test "quantities that can't be averaged are an error" {
@@ -106,7 +110,7 @@ test "a quantity that isn't finite at the start is an error, even with a warm-up
   model = Model { ..normal_from([0.0]), quantities: inverse }
   for seed in 0..20 {
     rng = random.new(seed)
-    expect run_pair(model, short(1, 2, 5), 1000, rng) fails ModelError.quantity_not_finite(_)
+    expect run_alone(model, short(1, 2, 5), 1000, rng) fails ModelError.quantity_not_finite(_)
   }
 }
 
@@ -130,7 +134,7 @@ fn run_past(trap: Trap, settings: Settings, seed: u32) -> Pair {
     model.quantities = trapped_quantity(_, trap)
   }
 
-  run_pair(model, settings, 100, random.new(seed))
+  run_alone(model, settings, 100, random.new(seed))
 }
 
 // A panic can't be ignored, so it shows whether the run asks about the trap.

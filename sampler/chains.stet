@@ -13,7 +13,7 @@ type Follower = apart(State) | met_at(Count)
 // the follower has taken `time - lag`.
 pub type Chains {
   model: read Model,
-  scale: Scale,
+  scale: Frozen<Scale>,
   rng: Rng,
   leader: State,
   follower: Follower,
@@ -42,7 +42,12 @@ pub fn Chains.new(model: Model, proposal: Proposal, lag: Count, take rng: Rng) -
   claim state_at.calls.size <= 2
   claim if succeeds { result.density_calls == state_at.calls.size }
 
-  scale = Scale(proposal, model.dimensions)
+  start_chains(model, Frozen.of(Scale(proposal, model.dimensions)), lag, rng)
+}
+
+// This lets many pairs share one scale, since a covariance's is large and slow to work out.
+pub fn start_chains(model: Model, take scale: Frozen<Scale>, lag: Count, take rng: Rng) -> Chains
+    fails ModelError {
   leader = draw_start(model, edit rng)
   follower = draw_start(model, edit rng)
   Chains {
@@ -80,7 +85,7 @@ spec fn Chains.are_equal(self) -> Bool { identical(@leader_point(), @follower_po
 // Where an uncoupled chain would go from the leader's point, with the same generator.
 fn Chains.step_leader_alone(self) -> State fails ModelError {
   var state = @leader, rng = copy @rng
-  _ = metropolis.step(@model, @scale, edit state, Draw(@model.dimensions, edit rng))
+  _ = metropolis.step(@model, @scale.value, edit state, Draw(@model.dimensions, edit rng))
   state
 }
 
@@ -120,9 +125,9 @@ pub fn Chains.step(edit self) fails ModelError {
 
   draw = Draw(@model.dimensions, edit @rng)
   step = if @time >= @lag and edit @follower is :apart(follower) {
-    coupling.step(@model, @scale, edit @leader, edit follower, draw)
+    coupling.step(@model, @scale.value, edit @leader, edit follower, draw)
   } else {
-    metropolis.step(@model, @scale, edit @leader, draw)
+    metropolis.step(@model, @scale.value, edit @leader, draw)
   }
 
   @time += 1

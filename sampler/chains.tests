@@ -14,7 +14,7 @@ test "the leader's path is that of an uncoupled chain with the same generator" (
   var alone = copy chains.leader, rng = copy chains.rng
   for _ in 0..100 {
     chains.step()
-    _ = metropolis.step(model, chains.scale, edit alone, Draw(2, edit rng))
+    _ = metropolis.step(model, chains.scale.value, edit alone, Draw(2, edit rng))
     expect chains.leader_point() == alone.point
   }
 }

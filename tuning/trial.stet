@@ -4,9 +4,9 @@ import parallel
 import random
 import ./budget { Budget }
 import ./learn { walker_count }
-import ../sampler/chains { Chains }
+import ../sampler/chains { Chains, start_chains }
 import ../sampler/model { Count, Model, count_quantities, quantities_at, state_at }
-import ../sampler/proposal { Proposal }
+import ../sampler/proposal { Proposal, Scale }
 
 // There's only a Trial once all of its pairs have met.
 pub data Trial { lag: Count, meeting_times: List<Count>, share_accepted: F64 }
@@ -27,8 +27,9 @@ pub fn Trial.run(
 
   if budget.left() < 2 * pairs { fail budget.ran_out(:no_long_enough_lag) }
   budget.spend(2 * pairs)
+  scale = Frozen.of(Scale(proposal, model.dimensions))
   var all = parallel.filled_by(pairs, index => {
-    Chains(model, proposal, lag, random.stream(seed, walker_count + index))
+    start_chains(model, scale, lag, random.stream(seed, walker_count + index))
   })
 
   quantities = count_quantities(model, all[0].leader_point())
