@@ -6,7 +6,9 @@ import meet {
   WrongNumberOfFigures,
 }
 import random { Rng }
-import ./helpers { eight_schools, far_normal, has_mean, is_right, normal_from, unbiased_means }
+import ./helpers {
+  eight_schools, far_normal, has_mean, is_right, normal_from, unbiased_means, uniform_start,
+}
 
 const any_error = F64.infinity()
 
@@ -201,4 +203,31 @@ test "nearly every seed reaches its precision, and few have four times the pairs
   }
 
   expect reached >= 95 and wasteful <= 5
+}
+
+fn spread_normal(take quantities: fn([F64]) -> List<F64>) -> Model {
+  Model { ..normal_from([0.0]), start: uniform_start(_, 0.0, [2.0]), quantities }
+}
+
+fn is_beyond_four(point: [F64]) -> List<F64> { [F64(Int(point[0] > 4.0))] }
+
+test "an event that no pair saw isn't known precisely" {
+  precision = run_tuned(spread_normal(is_beyond_four), each(1..=4), [0.000_003])
+  mean = unbiased_means(precision.batch)[0]
+  expect precision.batch.pairs.size == 100 and mean.mean == 0.0 and mean.standard_error == 0.0
+  expect not precision.is_reached
+}
+
+test "an event that some pairs saw is" {
+  precision = run_tuned(spread_normal(is_beyond_two), each(1..=4), [0.001])
+  expect precision.is_reached and is_right(unbiased_means(precision.batch)[0], 0.022_75)
+}
+
+fn with_a_constant(point: [F64]) -> List<F64> { [point[0], 0.1] }
+
+test "a constant needs a figure of infinity, which doesn't change the batch" {
+  finite = run_tuned(spread_normal(with_a_constant), 1, [0.01, 0.01])
+  infinite = run_tuned(spread_normal(with_a_constant), 1, [0.01, any_error])
+  expect finite.batch.pairs == infinite.batch.pairs and finite.batch.pairs.size == 824
+  expect infinite.is_reached and not finite.is_reached
 }
