@@ -2,7 +2,7 @@
 
 import ./pilot { WrongNumberOfFigures, choose_pairs, pairs_run }
 import ../estimates/batch { Batch, StepLimitTooLow }
-import ../estimates/pair { Settings }
+import ../estimates/pair { Settings, estimate_of }
 import ../sampler/model { Count, Model, ModelError, draw_start }
 import ../sampler/proposal { ProposalError }
 
@@ -38,6 +38,15 @@ pub fn Precision.run(
         and result.batch.means() is :unbiased(means)
         and means.size == figures.size
         and every i, figure in figures { means[i].standard_error <= figure })
+  }
+
+  // No finite figure is vouched for by pairs that all gave the same number, whatever that was.
+  claim if succeeds and result.is_reached {
+    every i, figure in figures {
+      every value: F64 {
+        not figure.is_finite() or any pair in result.batch.pairs { estimate_of(pair)[i] != value }
+      }
+    }
   }
 
   // It's an ordinary batch, whose size was chosen without it.
