@@ -15,7 +15,7 @@ None.
 9. Tuning never calls my density more often than the budget allows, even when it fails.
 10. I never get settings from a trial that had an unmet pair, or a lag shorter than the warm-up that it found.
 11. A run to a precision never runs more pairs than my cap, counting those that it only uses to choose.
-12. It says that the precision was reached just when the batch that I get shows that it was.
+12. It says that the precision was reached just when the batch that I get shows that it was, and pairs that all agree don't show it.
 13. Asking for a precision doesn't bias a mean: the batch's own pairs have no say in how many it has.
 14. No chain ever runs on a covariance that's singular, exactly or apart from rounding.
 

@@ -76,18 +76,19 @@ A normal target typically takes up to 40,000 calls in one or two dimensions, 500
 - **That it stays where your density is defined.** It tries long steps as it learns, so return `-F64.infinity()` there, and not a NaN.
 
 ### Asking for a precision
-`Precision.run` takes `figures` and a `cap` in place of a number of pairs. Give the standard error that you want for each quantity, or `F64.infinity()` for one that you don't care about. The cap is the most pairs that it may run in all, and has to be at least 500. A list of the wrong size fails with `WrongNumberOfFigures`, which says how many `quantities` the model has.
+`Precision.run` takes `figures` and a `cap` in place of a number of pairs. Give the standard error that you want for each quantity, or `F64.infinity()` for a constant or one that you don't care about. The cap is the most pairs that it may run in all, and has to be at least 500. A list of the wrong size fails with `WrongNumberOfFigures`, which says how many `quantities` the model has.
 
 | A precision's | What it is |
 |-|-|
 | `batch` | What `Batch.run` gives for your seed and the number of pairs that was chosen, which is at least 100 |
-| `is_reached` | Whether every pair of that batch met, and each standard error is at most your figure |
+| `is_reached` | Whether every pair of that batch met, each standard error is at most your figure, and the pairs don't all agree on a quantity whose figure is finite |
 
 The number comes from a pilot of 200 pairs or more, which has its own random numbers and counts toward the cap. The batch is then run once. Adding pairs until it looked precise enough would bias the means, since a batch that lacks a quantity's rare large values also has a small standard error. To leave a margin, a batch typically has 1.3 to 2.1 times the pairs that it strictly needs.
 
 - **It can miss, even when the cap has room.** That's likeliest when a few slow pairs hold much of the variance. For x² of a normal with distant starts, 2 or 3 runs in 100 missed.
 - **If it misses, keep the batch.** Trying other seeds, or adding pairs, only after a miss brings some of that bias back. If a miss would matter, ask for smaller figures from the start.
-- **It can't plan for what no pair sees.** An event that's too rare for the pilot gets only 100 pairs, and if those don't see it either, their 0 ± 0 counts as reached. Choose the number of pairs yourself for such a quantity.
+- **If every pair gives a quantity the same estimate, a finite figure for it isn't reached.** A batch can't tell a rare event from a constant, so use `F64.infinity()` for a constant.
+- **It can't plan for what no pair sees.** An event that's too rare for the pilot gets only 100 pairs, which will probably give 0 ± 0 and miss. Choose the number of pairs yourself for such a quantity.
 
 ### Results
 [demo/main.stet](demo/main.stet) shows the bias and its correction, on a target with two hills. Build it with `stet build demo/main.stet -o tmp/demo`.
@@ -148,7 +149,7 @@ The proofs are about bookkeeping: which pairs are run, which are kept, and what'
 
 **Asking for a precision**
 - The pilot and the batch together never have more pairs than the cap, even if the run fails. That neither runs extra pairs and drops them is only tested.
-- The precision is said to be reached exactly when every pair of the batch met and each standard error in `means()` is at most its figure.
+- The precision is said to be reached exactly when every pair of the batch met, each standard error in `means()` is at most its figure, and no quantity with a finite figure has the same corrected estimate in every pair.
 - The batch has at least 100 pairs, and is the one that `Batch.run` gives for your seed and that many. The number comes from a pilot that shares no random numbers with it. That it's a good number is only tested.
 
 **These rules rest on two things that are only tested.**

@@ -10,11 +10,15 @@ import ../sampler/proposal { ProposalError }
 // size, and keeping only those that didn't would bias their means.
 pub type Precision {
   pub readonly batch: Batch,
-  pub readonly is_reached: Bool,  // Every pair met, and each standard error is within its figure.
+
+  // Every pair met, each standard error is within its figure, and the pairs don't all agree on a
+  // quantity whose figure is finite.
+  pub readonly is_reached: Bool,
 }
 
-// `figures` has the standard error that's wanted for each quantity, or infinity if any will do.
-// `cap` is the most pairs to run, including those of the pilot that chooses the batch's size.
+// `figures` has the standard error that's wanted for each quantity, or infinity if any will do
+// or it's a constant. `cap` is the most pairs to run, including those of the pilot that chooses the
+// batch's size.
 //
 // The batch is the one that `Batch.run` gives for this seed and that many pairs.
 pub fn Precision.run(
@@ -37,7 +41,12 @@ pub fn Precision.run(
       == ((every pair in result.batch.pairs { pair.outcome is :met(_, _) })
         and result.batch.means() is :unbiased(means)
         and means.size == figures.size
-        and every i, figure in figures { means[i].standard_error <= figure })
+        and every i, figure in figures {
+          means[i].standard_error <= figure
+            and (figure == F64.infinity() or any pair in result.batch.pairs {
+              estimate_of(pair)[i] != estimate_of(result.batch.pairs[0])[i]
+            })
+        })
   }
 
   // No finite figure is vouched for by pairs that all gave the same number, whatever that was.
@@ -73,7 +82,16 @@ pub fn Precision.run(
   if batch.pairs[0].uncorrected.size != figures.size { fail ModelError.uneven_quantities }
 
   is_reached = batch.means() is :unbiased(means)
-    and every i, mean in means { mean.standard_error <= figures[i] }
+    and every i, figure in figures {
+      means[i].standard_error <= figure and (figure == F64.infinity() or varies(batch, i))
+    }
 
   Precision { batch, is_reached }
+}
+
+// Pairs that all agree can't tell a constant from an event that none of them saw. This compares
+// their estimates, since rounding can leave equal ones with a standard error that isn't 0.
+fn varies(batch: Batch, quantity: Size) -> Bool {
+  first = estimate_of(batch.pairs[0])[quantity]
+  batch.pairs.any(pair => estimate_of(pair)[quantity] != first)
 }

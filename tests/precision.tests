@@ -231,3 +231,19 @@ test "a constant needs a figure of infinity, which doesn't change the batch" {
   expect finite.batch.pairs == infinite.batch.pairs and finite.batch.pairs.size == 824
   expect infinite.is_reached and not finite.is_reached
 }
+
+fn constant(_point: [F64], value: F64) -> List<F64> { [value] }
+
+test "no constant reaches a finite figure, however its mean is rounded" (numerator: i16) {
+  model = Model { ..normal_from([0.0]), quantities: constant(_, F64(numerator) / 97.0) }
+  figure = each(F64.max_value(), any_error)
+  expect Precision.run(model, short(), 1, [figure], 500, 1000).is_reached == (figure == any_error)
+}
+
+fn is_at_the_start(point: [F64]) -> List<F64> { [F64(Int(point[0] == 0.0))] }
+
+test "it's the corrected estimates that have to differ, and not the plain averages" {
+  model = Model { ..normal_from([0.0]), quantities: is_at_the_start }
+  precision = Precision.run(model, Settings { ..short(), samples: 1 }, 1, [1.0], 500, 1000)
+  expect precision.batch.pairs.all(pair => pair.uncorrected == [1.0]) and precision.is_reached
+}
