@@ -70,10 +70,56 @@ A normal target typically takes up to 40,000 calls in one or two dimensions, 500
 
 **What tuning can't promise**
 - **That it finds a hill that no start is near.** If no chain gets there, the trial counts, and the run is confidently wrong. So spread the starts widely.
-- **That the warm-up is enough.** It's an estimate from the trial's slowest few pairs, and varies with the seed. One that's too short makes a run noisier, but adds no bias.
+- **That it finds a narrow region, even with starts all around it.** See "A narrow region can be missed", below.
+- **That the warm-up is enough.** It's an estimate from the trial's slowest few pairs, and varies with the seed. So long as the chains reach the whole target, one that's too short only makes a run noisier.
 - **That every pair of your run meets.** A large run can have one that's far slower than any in the trial, so still look at whether the means are `:unbiased`.
-- **That the proposal is the best one.** It's one covariance for the whole target, which suits a funnel or a curved ridge poorly.
+- **That the proposal is the best one.** It's one covariance for the whole target, which suits a curved ridge poorly, and can keep the chains out of a funnel's neck altogether.
 - **That it stays where your density is defined.** It tries long steps as it learns, so return `-F64.infinity()` there, and not a NaN.
+
+### A narrow region can be missed
+**Despite tuning and widely spread starts, the chains may never enter a narrow part of your target. The means, their standard errors and the warm-up are then all wrong, with no sign of it.** Every pair can meet, the means can be called unbiased, and a precision can be reached. No run can see a region that its chains never enter. Both of these were tuned, with starts from -2 to 2:
+- **A funnel.** The eight schools in their centered form gave tau as 3.950 ± 0.030, with the precision reached. The truth is 3.598. The warm-up was too short as well. The chance that log tau is below -1 is 0.075, but after another seed's warm-up of 8,883 steps, none of 2,000 ordinary chains was there.
+- **A narrow hill inside a wide one.** For an equal mix of two normals at 0 in 10 dimensions, with standard deviations of 1 and 0.1, the mean of x² came out as 1.00 ± 0.006. The truth is 0.505.
+
+A funnel comes from a model in which one coordinate sets the scale of others. In the centered form, the coordinates are mu, log tau and each school's effect, which is normal with a mean of mu and a standard deviation of tau. Where tau is small, the effects are all squeezed close to mu. **Rewrite such a model in its non-centered form:** give each school a standard normal coordinate `z`, and work out its effect as `mu + tau * z`.
+
+```stet
+const results = [28.0, 8.0, -3.0, 7.0, -1.0, 1.0, 18.0, 12.0]
+const errors = [15.0, 10.0, 16.0, 11.0, 9.0, 11.0, 10.0, 18.0]
+
+// The coordinates are mu, log tau and each school's z.
+fn non_centered(point: [F64]) -> F64 {
+  (mu, tau) = (point[0], point[1].exp())
+
+  // The priors are normal and half-Cauchy, with scales of 5. The last term is for taking tau's log.
+  var total = -(mu / 5.0).powi(2) / 2.0 - (tau / 5.0).powi(2).log1p() + point[1]
+  for i, z in point[2..] {
+    // The centered form has the effect as the coordinate, and in place of these two lines:
+    //     total -= ((effect - mu) / tau).powi(2) / 2.0 + tau.ln()
+    effect = mu + tau * z
+    total -= z.powi(2) / 2.0
+
+    total -= ((results[i] - effect) / errors[i]).powi(2) / 2.0
+  }
+
+  total
+}
+
+fn spread(edit rng: Rng) -> List<F64> { List.filled_by(10, _ => 4.0 * rng.float() - 2.0) }
+fn tau_of(point: [F64]) -> List<F64> { [point[1].exp()] }
+
+fn eight_schools() -> Model {
+  Model {
+    name: "eight schools",
+    dimensions: 10,
+    log_density: non_centered,
+    start: spread,
+    quantities: tau_of,
+  }
+}
+```
+
+It's the same model, and with a figure of 0.1, seeds 1 to 5 each reach the precision and get tau right. To average the schools' effects too, work them out in `quantities`.
 
 ### Asking for a precision
 `Precision.run` takes `figures` and a `cap` in place of a number of pairs. Give the standard error that you want for each quantity, or `F64.infinity()` for a constant or one that you don't care about. The cap is the most pairs that it may run in all, and has to be at least 500. A list of the wrong size fails with `WrongNumberOfFigures`, which says how many `quantities` the model has.
@@ -120,7 +166,7 @@ Write them as `Settings { proposal: :step_size(2.0), lag: 50, warm_up: 10, sampl
 
 A covariance that's singular, exactly or apart from rounding, fails with `:not_positive_definite`, since its steps can't reach the whole target. The cut-off is that **every eigenvalue of its correlation matrix has to be above 1e-13**, which doesn't depend on your units. In two dimensions, that's a correlation more than 1e-13 from ±1. To estimate a covariance, you need more points than dimensions.
 
-Poor settings make the estimates noisy or the pairs slow to meet, but add no bias. Run a small trial batch, set `lag` and `warm_up` to its `warm_up_needed(0.01)` and `samples` to ten times that, and then run with a new seed. Don't trust a trial whose lag is shorter than its answer, since with few pairs that can be far too low.
+So long as the chains reach the whole target, poor settings only make the estimates noisy or the pairs slow to meet. Run a small trial batch, set `lag` and `warm_up` to its `warm_up_needed(0.01)` and `samples` to ten times that, and then run with a new seed. Don't trust a trial whose lag is shorter than its answer, since with few pairs that can be far too low.
 
 - **If a pair is unmet, raise the limit and keep the seed.** The pairs that met stay as they were. Trying seeds until every pair meets would bring the bias back.
 - **Spread the starts widely.** Unbiased means right on average over all seeds. If no chain in your batch finds some part of the target, neither the standard error nor the warm-up bound can show it. Chains that share one start and take steps that are far too small can all meet close to it, and their means are then called unbiased. With spread starts, they'd be reported as unmet.
@@ -189,7 +235,7 @@ Everything about probability, and the floating-point arithmetic, which includes 
 - Tuning learns scales from 1e-9 to 1e9, a correlation of 0.999 and the eight schools, and runs with its settings get the right means. A trial has as many pairs as its tolerance needs, and its share accepted matches a known one.
 - Counted from outside a built program, tuning makes just the density calls that it reports and stays within its budget, however it ends. It ends the same way on one core and on four.
 - Tuning and a pilot share no stream with runs whose seeds are within 1,000 of their own.
-- A precision is reached on a normal target and the eight schools, with a standard error of at least half the hardest figure. A rare event's chance is right on average over 1,000 seeds. Counted from outside a built program, the starts that are drawn stay within the cap, and the result is the same on one core and on four.
+- A precision is reached on a normal target and the eight schools, with a standard error of at least half the hardest figure. The non-centered model above gets tau right. A rare event's chance is right on average over 1,000 seeds. Counted from outside a built program, the starts that are drawn stay within the cap, and the result is the same on one core and on four.
 
 ## What's checked at run time
 The proposal, and every answer from your functions, are checked. A NaN fails the run.
