@@ -38,6 +38,7 @@ None.
 - The order of merges doesn't change a mean or a bound, even in its last digit.
 - Tuning's trial pairs start from the model's own starts, with a proposal that no longer changes. A proposal of my own is checked as for a run, whatever the budget, and is kept exactly.
 - A trial has 200 pairs, or the fewest that the tolerance needs if that's more.
+- A trial runs 4,096 pairs at a time, and starts no more until those have all met. So a budget that runs out can leave later pairs unstarted. They count as unmet, and a bad answer that only they would get isn't found.
 - Tuned settings have the warm-up that the trial found, that as their lag (but at least 1), and ten times the lag as their samples. The step limit is the least that leaves room for the samples and is ten times the slowest meeting time or more.
 - The share accepted counts each trial leader's proposals from its start until its pair met.
 - Tuning doesn't begin work that it can't pay for, so it may run out of budget with calls to spare. The failure says whether it was still learning, had unmet trial pairs, or had no trial yet with a long enough lag. The last includes having had no trial at all.

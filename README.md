@@ -65,7 +65,7 @@ A normal target typically takes up to 40,000 calls in one or two dimensions, 500
 | Shortfall | If a larger budget doesn't help |
 |-|-|
 | `:still_learning` | The density may have no finite total, or a scale outside about 1e-150 to 1e150 |
-| `:unmet_pairs(count)` | The starts may be very far out, or on hills that a chain can't cross between |
+| `:unmet_pairs(count)` | The starts may be very far out, or on hills that a chain can't cross between. Or the tolerance may need too many pairs, since the count includes those that weren't started |
 | `:no_long_enough_lag` | Your own steps may be far too small, or the tolerance may need too many pairs |
 
 **What tuning can't promise**
@@ -234,6 +234,7 @@ Everything about probability, and the floating-point arithmetic, which includes 
 - A singular covariance is refused, whatever its rank and its units, in up to 40 dimensions. One that's just past the cut-off is accepted, and so is what tuning learns.
 - Tuning learns scales from 1e-9 to 1e9, a correlation of 0.999 and the eight schools, and runs with its settings get the right means. A trial has as many pairs as its tolerance needs, and its share accepted matches a known one.
 - Counted from outside a built program, tuning makes just the density calls that it reports and stays within its budget, however it ends. It ends the same way on one core and on four.
+- A trial holds at most 4,096 pairs of chains at a time, and only a few numbers for each pair that has met. With a million pairs in 100 dimensions, it runs out of budget within 200 MB.
 - Tuning and a pilot share no stream with runs whose seeds are within 1,000 of their own.
 - A precision is reached on a normal target and the eight schools, with a standard error of at least half the hardest figure. The non-centered model above gets tau right. A rare event's chance is right on average over 1,000 seeds. Counted from outside a built program, the starts that are drawn stay within the cap, and the result is the same on one core and on four.
 

@@ -81,10 +81,9 @@ pub fn Precision.run(
   // The pilot's pairs had a quantity for each figure.
   if batch.pairs[0].uncorrected.size != figures.size { fail ModelError.uneven_quantities }
 
-  is_reached = batch.means() is :unbiased(means)
-    and every i, figure in figures {
-      means[i].standard_error <= figure and (figure == F64.infinity() or varies(batch, i))
-    }
+  is_reached = batch.means() is :unbiased(means) and every i, figure in figures {
+    means[i].standard_error <= figure and (figure == F64.infinity() or varies(batch, i))
+  }
 
   Precision { batch, is_reached }
 }

@@ -60,14 +60,16 @@ check 20 5000000 0.000001 "out of budget"
 check 100 10000000 0.00001 "out of budget"
 check 100 10000000 0.000001 "out of budget"
 
-# However many pairs a trial has, and however it ends, it takes about as much as one of 200 does.
+# However a large trial ends, it takes little more than one of 200 pairs does. But a million meeting
+# times take 32 MB more, while a warm-up is worked out from them.
 for dimensions in 1 3 10 40; do
   for budget in 2500000 8000000; do
     check $dimensions $budget 0.01 "a warm-up"
     usual=$megabytes
     for tolerance in 0.0003 0.00001 0.000001 0.0000001; do
       check $dimensions $budget $tolerance "a warm-up\|out of budget"
-      test "$megabytes" -le $((usual + 30))
+      if [ $tolerance = 0.000001 ]; then times=32; else times=0; fi
+      test "$megabytes" -le $((usual + 30 + times))
     done
   done
 done

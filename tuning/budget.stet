@@ -5,7 +5,7 @@ import ../sampler/model { Count }
 // What tuning still lacked when it had to stop.
 pub type Shortfall =
   | still_learning
-  | unmet_pairs(Count)
+  | unmet_pairs(Count)  // This includes any that the trial hadn't started.
   | no_long_enough_lag  // There may have been no trial at all.
 
 // `density_calls` can be below the budget, since tuning doesn't begin work that it can't pay for.

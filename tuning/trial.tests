@@ -18,29 +18,57 @@ fn plain_pairs(model: Model, lag: Count, pairs: Count, seed: Int) -> List<Chains
   all
 }
 
-test "a trial reports what its pairs do alone, however the budget is shared out" (
+test "a trial reports what its pairs do alone, however they're grouped and the budget is shared" (
   seed: Int,
   lag: Few,
   pairs: Few,
+  group_size: Few,
 ) {
   model = normal_from([4.0])
   plain = plain_pairs(model, lag, pairs, seed)
   calls = plain.sum(chains => Int(chains.density_calls))
-  var budget = Budget(each(calls + 2 * pairs, Int.max_value()))
-  trial = Trial.run(model, steps, lag, pairs, seed, edit budget)
+  var budget = Budget(each(calls + 1, calls + 2 * pairs, Int.max_value()))
+  trial = Trial.run(model, steps, lag, pairs, seed, edit budget, each(group_size, pairs))
   expect trial.lag == lag and budget.spent == calls
   expect trial.meeting_times == plain.filter_map(chains => chains.meeting_time())
   expect trial.share_accepted
     == F64(plain.sum(chains => Int(chains.accepted))) / F64(trial.meeting_times.sum())
 }
 
-test "there's no trial if the budget can't pay for every pair to meet" (seed: Int, pairs: Few) {
+test "there's no trial if the budget can't pay for every pair to meet" (
+  seed: Int,
+  pairs: Few,
+  group_size: Few,
+) {
   model = normal_from([4.0])
   calls = plain_pairs(model, 3, pairs, seed).sum(chains => Int(chains.density_calls))
+  size = each(group_size, pairs)
   for limit in [1, 2 * pairs - 1, 2 * pairs, calls / 2, calls - 1] {
     var budget = Budget(limit)
-    expect Trial.run(model, steps, 3, pairs, seed, edit budget) fails OutOfBudget { .. }
+    expect Trial.run(model, steps, 3, pairs, seed, edit budget, size) fails OutOfBudget { .. }
   }
+}
+
+test "the pairs that the budget never got to count as unmet" (seed: Int, met: Few) {
+  model = normal_from([4.0])
+  calls = plain_pairs(model, 100, met, seed).sum(chains => Int(chains.density_calls))
+
+  // This pays for starting all 20, but not for the next one's lag.
+  var budget = Budget(calls + 50)
+  _ = Trial.run(
+    model,
+    steps,
+    100,
+    20,
+    seed,
+    edit budget,
+    group_size: 1,
+  ) catch OutOfBudget(failure) {
+    expect failure == OutOfBudget { shortfall: :unmet_pairs(20 - met), density_calls: calls + 49 }
+    return
+  }
+
+  panic("the trial should have run out of budget")
 }
 
 fn on_either_hill(edit rng: random.Rng) -> List<F64> {
@@ -75,4 +103,30 @@ test "bad quantities fail a trial, at the start or in the target" {
 
   uneven = Model { ..model, quantities: positives }
   expect Trial.run(uneven, steps, 5, 50, 1, edit budget) fails ModelError.uneven_quantities
+}
+
+// A start that's one of those draws is on the right-hand hill, and any other is on the left.
+fn on_hill_by_pair(edit rng: random.Rng, first_draws: [u64]) -> List<F64> {
+  [if first_draws.has(rng.next()) { 100.0 } else { -100.0 }]
+}
+
+test "every group has to have the same number of quantities" {
+  var first = random.stream(1, walker_count), budget = Budget(100_000)
+  model = Model {
+    ..normal_from([0.0]),
+    log_density: two_far_hills,
+    start: on_hill_by_pair(_, [first.next(), first.next()]),
+    quantities: positives,
+  }
+
+  expect Trial.run(model, steps, 5, 1, 1, edit budget, group_size: 1) succeeds
+  expect Trial.run(
+    model,
+    steps,
+    5,
+    2,
+    1,
+    edit budget,
+    group_size: 1,
+  ) fails ModelError.uneven_quantities
 }
