@@ -1,0 +1,60 @@
+// How long a run goes on after a pair has failed it.
+
+import meet { Batch, Model, ModelError, Precision, Settings }
+import random { Rng }
+
+// The first random number of each of these pairs.
+fn first_draws(seed: Int, from: Size, to: Size) -> Set<u64> {
+  Set.of(List.filled_by(to - from, i => {
+    var rng = random.stream(seed, from + i)
+    rng.next()
+  }))
+}
+
+// A test has no real clock, so this stops it if a pair is started that shouldn't be waited for.
+fn watched_start(edit rng: Rng, start: fn(edit Rng) -> List<F64>, too_late: Set<u64>) -> List<F64> {
+  var ahead = copy rng
+  if too_late.has(ahead.next()) { panic("a pair was started long after the one that failed") }
+  start(edit rng)
+}
+
+// 100 heads in 5,000 tosses. It forgets to return -F64.infinity() below 0.
+fn coin_log_density(point: [F64]) -> F64 { 100.0 * point[0].ln() + 4900.0 * (1.0 - point[0]).ln() }
+
+fn coin_start(edit rng: Rng) -> List<F64> { [0.015 + 0.01 * rng.float()] }
+
+fn coin(take too_late: Set<u64>) -> Model {
+  Model {
+    name: "coin",
+    dimensions: 1,
+    log_density: coin_log_density,
+    start: watched_start(_, coin_start, too_late),
+  }
+}
+
+fn coin_settings() -> Settings {
+  Settings { proposal: :step_size(0.004), lag: 100, warm_up: 100, samples: 1000 }
+}
+
+test "a rare NaN fails 40,000 pairs as it fails 1,000, and nearly as soon" {
+  model = coin(first_draws(1, from: 2000, to: 40_000))
+  expect Batch.run(model, coin_settings(), 1, 500, 10_000) succeeds
+  for pairs in [1000, 40_000] {
+    _ = Batch.run(model, coin_settings(), 1, pairs, 10_000) catch ModelError(error) {
+      expect "{error}" == "the log density is NaN or positive infinity at [-0.000856538987634322]"
+      continue
+    }
+
+    panic("the run should have failed")
+  }
+}
+
+test "it fails a run to a precision as soon, when the pilot has missed it" {
+  model = coin(first_draws(3, from: 500, to: 7999))
+  _ = Precision.run(model, coin_settings(), 3, [1e-7], 7999, 10_000) catch ModelError(error) {
+    expect error == :bad_density([-0.002_004_868_773_056_967_3])
+    return
+  }
+
+  panic("the run should have failed")
+}
