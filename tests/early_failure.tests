@@ -1,14 +1,19 @@
 // How long a run goes on after a pair has failed it.
 
-import meet { Batch, Model, ModelError, Precision, Settings }
+import meet { Batch, Model, ModelError, Precision, Settings, Tuning }
 import random { Rng }
+import ./helpers { normal_from }
+import ../estimates/seeds { tuning_seed }
+import ../tuning/learn { walker_count }
 
-// The first random number of each of these pairs.
+// A start can tell which pair it's for by its first random number.
+fn first_draw(seed: Int, index: Size) -> u64 {
+  var rng = random.stream(seed, index)
+  rng.next()
+}
+
 fn first_draws(seed: Int, from: Size, to: Size) -> Set<u64> {
-  Set.of(List.filled_by(to - from, i => {
-    var rng = random.stream(seed, from + i)
-    rng.next()
-  }))
+  Set.of(List.filled_by(to - from, i => first_draw(seed, from + i)))
 }
 
 // A test has no real clock, so this stops it if a pair is started that shouldn't be waited for.
@@ -57,4 +62,50 @@ test "it fails a run to a precision as soon, when the pilot has missed it" {
   }
 
   panic("the run should have failed")
+}
+
+// The start of a bad pair has the wrong size, and says which pair it is.
+fn start_unless_bad(edit rng: Rng, bad: Map<u64, Int>) -> List<F64> {
+  if bad.get(rng.next()) is some(index) { [F64(index), 0.0] } else { [0.0] }
+}
+
+type Position = Int where 0 <= it <= 1100
+
+test "the first bad pair decides how a run fails, and how many pairs it starts" (
+  seed: Int,
+  first: Position,
+  gaps: [Position; 3],
+) {
+  bad = Map.of([first] + gaps.map(gap => first + gap), index => (first_draw(seed, index), index))
+  needless = 2 * first + 256
+  model = Model {
+    ..normal_from([0.0]),
+    start: watched_start(_, start_unless_bad(_, bad), first_draws(seed, needless, needless + 100)),
+  }
+
+  settings = Settings { proposal: :step_size(1.0), lag: 1, warm_up: 0, samples: 1 }
+  _ = Batch.run(model, settings, seed, each(first + 1, 5000), 1) catch ModelError(error) {
+    expect error == :wrong_dimensions([F64(first), 0.0])
+    return
+  }
+
+  panic("the run should have failed")
+}
+
+test "a tuning's trial doesn't go on through all of its pairs either" {
+  // The trial has 20,000 pairs, whose streams follow those of the chains that learn.
+  (seed, index) = (tuning_seed(1), walker_count + each(0, 5000))
+  bad = Map.of_pairs([(first_draw(seed, index), index)])
+  model = Model {
+    ..normal_from([0.0]),
+    start: watched_start(_, start_unless_bad(_, bad), first_draws(seed, index + 4096, 21_000)),
+  }
+
+  expect Tuning.run(
+    model,
+    1,
+    10_000_000,
+    0.000_05,
+    :step_size(2.0),
+  ) fails ModelError.wrong_dimensions(_)
 }
