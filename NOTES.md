@@ -1,7 +1,8 @@
 # Notes
 
 ## Open questions
-None.
+- **May a run with a few very slow pairs take longer, so that a failure is reported early?** It does today. A parallel loop can't be stopped from inside, so a run goes in rounds, and each waits for its slowest pair. Slow pairs in different rounds then don't overlap. With 3 of 4,000 pairs stuck until a step limit of 10 million, a run takes 5 s on four cores, where one loop took 2 s. Runs of up to 256 pairs, of similar pairs or of many slow ones aren't affected.
+- **Should pairs that disagree on the number of quantities stop a run early?** If each is consistent by itself, they don't today. Any other bad answer is reported in their place, even from a later pair, so stopping would change the failure.
 
 ## Rules that must always hold
 1. Each chain, looked at alone, behaves just as an uncoupled chain would.
@@ -29,6 +30,7 @@ None.
 - Two equal chains haven't met while any coordinate is at the follower's starting value. So a sampler that never moves, even in just one coordinate, ends as unmet, and not as a perfect one. A tiny step size can't be used to hold a coordinate fixed.
 - An unmet pair stays in the biased means, with as much of its correction as it had reached.
 - A bad answer from the model fails the whole batch, and no pair is skipped. That's a NaN, a log density of positive infinity, a point or a quantity that isn't finite, a list of the wrong size, or a start where the density is zero. The quantities have to be finite at the leader's start too, even if it's never sampled.
+- A run fails with the bad answer of its earliest bad pair, on any number of cores. It runs 256 pairs, and then doubles them in each round, so it goes no further than 256 pairs or twice as far as the bad one.
 - A lag, a number of samples, pairs or dimensions, a step limit or a budget below 1 is the caller's mistake, and panics. So does a negative number of steps, a tolerance or a wanted standard error that isn't positive (which includes NaN), or a cap below 500.
 - One pair's standard error is infinite.
 - The warm-up bound isn't capped at 1.

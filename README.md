@@ -230,6 +230,7 @@ Everything about probability, and the floating-point arithmetic, which includes 
 - The corrected means match known targets in up to five dimensions. A pair's estimate, met or not, matches a plain version that keeps whole paths. The standard errors cover the truth about as often as they should. Adding a large constant to a quantity moves its means by that constant, apart from their last few bits.
 - The warm-up bound never rises. It's above the true distance, which is worked out on a grid, and a chain really is within the tolerance after the warm-up that's said to be needed.
 - A run's streams differ, and `random.stream` follows the formula that a merge relies on. Seeds that are counted off, as 1, 2, 3, aren't refused.
+- A run fails as its earliest bad pair does, and starts at most 256 pairs more than twice as many as came before that one.
 - A batch and a tuning read back exactly from JSON.
 - A singular covariance is refused, whatever its rank and its units, in up to 40 dimensions. One that's just past the cut-off is accepted, and so is what tuning learns.
 - Tuning learns scales from 1e-9 to 1e9, a correlation of 0.999 and the eight schools, and runs with its settings get the right means. A trial has as many pairs as its tolerance needs, and its share accepted matches a known one.
@@ -239,7 +240,7 @@ Everything about probability, and the floating-point arithmetic, which includes 
 - A precision is reached on a normal target and the eight schools, with a standard error of at least half the hardest figure. The non-centered model above gets tau right. A rare event's chance is right on average over 1,000 seeds. Counted from outside a built program, the starts that are drawn stay within the cap, and the result is the same on one core and on four.
 
 ## What's checked at run time
-The proposal, and every answer from your functions, are checked. A NaN fails the run.
+The proposal, and every answer from your functions, are checked. A NaN fails the run, after a wait that depends on how early its pair comes, and not on how many follow. To allow that, pairs run in rounds that double in size. Each round waits for its slowest pair, so a few that run to a very high step limit can leave cores idle.
 
 A batch that's read from JSON is refused if it has a seed twice, more seeds than pairs, a meeting at or before the lag, a number that isn't finite or a proposal that no chain could use. That can't show whether its pairs really came from its model and seeds, so don't edit the JSON, or take it from a machine that you don't trust. A tuning is refused if its proposal couldn't be used, it has fewer than 200 meeting times or one at or before its trial's lag, that lag is below its warm-up, or its lag, samples or step limit break the rules above. It doesn't record its model, and its warm-up isn't worked out again.
 

@@ -61,7 +61,10 @@ MergeError is Shown {
   }
 }
 
-// Runs the pairs on all cores. No leader takes more than `step_limit` steps.
+const first_round = 256
+
+// Runs the pairs on all cores. No leader takes more than `step_limit` steps. If the model gives a
+// bad answer, the run soon fails with that of the earliest pair that gets one.
 //
 // Pair i draws from `random.stream(seed, i)`. So the same seed gives the same pairs on any number
 // of cores, and a higher limit changes only those that were unmet.
@@ -105,9 +108,16 @@ pub fn Batch.run(
   if step_limit < fewest_steps { fail StepLimitTooLow { fewest_steps } }
   scale = Frozen.of(Scale(settings.proposal, model.dimensions))
 
-  finished = parallel.filled_by(pairs, index => {
-    run_pair(model, settings, scale, step_limit, random.stream(seed, index))
-  })
+  // A parallel loop goes on after a failure, so the pairs are run in rounds. Each round doubles
+  // them, since the cores also have to wait for each one's slowest pair.
+  var finished = List<Pair>()
+  while finished.size < pairs {
+    first = finished.size
+    size = min(max(first, first_round), pairs - first)
+    finished.append(parallel.filled_by(size, index => {
+      run_pair(model, settings, scale, step_limit, random.stream(seed, first + index))
+    }))
+  }
 
   if not have_same_quantities(finished) { fail ModelError.uneven_quantities }
   Batch { model_name: model.name, settings, seeds: [seed], pairs: finished }

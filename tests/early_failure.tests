@@ -84,7 +84,7 @@ test "the first bad pair decides how a run fails, and how many pairs it starts" 
   }
 
   settings = Settings { proposal: :step_size(1.0), lag: 1, warm_up: 0, samples: 1 }
-  _ = Batch.run(model, settings, seed, each(first + 1, 5000), 1) catch ModelError(error) {
+  _ = Batch.run(model, settings, seed, each(first + 1, 5000, 1 << 40), 1) catch ModelError(error) {
     expect error == :wrong_dimensions([F64(first), 0.0])
     return
   }
