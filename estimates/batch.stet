@@ -85,13 +85,7 @@ pub fn Batch.run(
   // Each pair has its own stream of the caller's seed, and the caller's proposal and limit.
   claim if succeeds {
     Scale(settings.proposal, model.dimensions) returns scale and every index, pair in result.pairs {
-      if run_pair(
-        model,
-        settings,
-        Frozen.of(scale),
-        step_limit,
-        random.stream(seed, index),
-      ) returns alone {
+      if run_pair(model, settings, scale, step_limit, random.stream(seed, index)) returns alone {
         identical(pair, alone)
       }
     }
@@ -106,7 +100,7 @@ pub fn Batch.run(
 
   fewest_steps = settings.fewest_steps()
   if step_limit < fewest_steps { fail StepLimitTooLow { fewest_steps } }
-  scale = Frozen.of(Scale(settings.proposal, model.dimensions))
+  scale = Scale(settings.proposal, model.dimensions)
 
   // A parallel loop goes on after a failure, so the pairs are run in rounds. Each round doubles
   // them, since the cores also have to wait for each one's slowest pair.

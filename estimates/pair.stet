@@ -55,7 +55,7 @@ pub fn has_finite_numbers(pair: Pair) -> Bool {
 pub fn run_pair(
   model: Model,
   settings: Settings,
-  scale: Frozen<Scale>,
+  scale: Scale,
   step_limit: Count,
   take rng: Rng,
 ) -> Pair {
@@ -75,12 +75,13 @@ pub fn run_pair(
 
   // It runs with the caller's scale, settings and generator.
   claim before start_chains(scale: used, lag: lag, rng: generator) {
-    identical(used, scale) and lag == settings.lag and identical(generator, rng)
+    identical(used.value, scale) and lag == settings.lag and identical(generator, rng)
   }
 
   claim before follow(settings: used) { identical(used, settings) }
 
-  var chains = start_chains(model, scale, settings.lag, rng)
+  // Its own copy is quicker for a short pair than one whose count of owners the cores all change.
+  var chains = start_chains(model, Frozen.of(scale), settings.lag, rng)
   follow(model, settings, step_limit, edit chains)
 }
 
