@@ -106,6 +106,12 @@ pub fn Batch.run(
   // them, since the cores also have to wait for each one's slowest pair.
   var finished = List<Pair>()
   while finished.size < pairs {
+    invariant finished.size <= pairs
+    invariant every index, pair in finished {
+      run_pair(model, settings, scale, step_limit, random.stream(seed, index)) returns alone
+        and identical(pair, alone)
+    }
+
     first = finished.size
     size = min(max(first, first_round), pairs - first)
     finished.append(parallel.filled_by(size, index => {
