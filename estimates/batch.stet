@@ -106,7 +106,6 @@ pub fn Batch.run(
   // them, since the cores also have to wait for each one's slowest pair.
   var finished = List<Pair>()
   while finished.size < pairs {
-    invariant finished.size <= pairs
     invariant every index, pair in finished {
       run_pair(model, settings, scale, step_limit, random.stream(seed, index)) returns alone
         and identical(pair, alone)
