@@ -230,7 +230,7 @@ Everything about probability, and the floating-point arithmetic, which includes 
 - The corrected means match known targets in up to five dimensions. A pair's estimate, met or not, matches a plain version that keeps whole paths. The standard errors cover the truth about as often as they should. Adding a large constant to a quantity moves its means by that constant, apart from their last few bits.
 - The warm-up bound never rises. It's above the true distance, which is worked out on a grid, and a chain really is within the tolerance after the warm-up that's said to be needed.
 - A run's streams differ, and `random.stream` follows the formula that a merge relies on. Seeds that are counted off, as 1, 2, 3, aren't refused.
-- A run fails as its earliest bad pair does, and starts at most 256 pairs more than twice as many as came before that one.
+- A run fails as its earliest bad pair does, on one core and on four, and doesn't go much more than twice as far as that pair.
 - A batch and a tuning read back exactly from JSON.
 - A singular covariance is refused, whatever its rank and its units, in up to 40 dimensions. One that's just past the cut-off is accepted, and so is what tuning learns.
 - Tuning learns scales from 1e-9 to 1e9, a correlation of 0.999 and the eight schools, and runs with its settings get the right means. A trial has as many pairs as its tolerance needs, and its share accepted matches a known one.
