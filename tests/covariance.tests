@@ -3,7 +3,7 @@
 import json
 import meet { Batch, Chains, Precision, Proposal, ProposalError, Settings, Tuning }
 import random
-import ./helpers { normal_from, sample_covariance }
+import ./helpers { normal_from, sample_covariance, short_settings, spread_normal }
 
 fn settings_with(take proposal: Proposal) -> Settings {
   Settings { proposal, lag: 50, warm_up: 10, samples: 200 }
@@ -75,4 +75,22 @@ test "the cut-off is 1e-13, in any units" {
 test "a high correlation, or units that are far apart, don't make a covariance singular" {
   expect is_accepted([[1.0, 0.999_999_999], [0.999_999_999, 1.0]])
   expect is_accepted([[1e-18, 0.5], [0.5, 1e18]])
+}
+
+fn refusal(dimensions: Size, take rows: List<List<F64>>) -> Text {
+  settings = Settings { ..short_settings(), proposal: :covariance(rows) }
+  if Batch.run(spread_normal(dimensions), settings, 1, 10, 1000) fails ProposalError(error) {
+    "{error}"
+  } else {
+    "none"
+  }
+}
+
+test "a singular covariance is reported as that, even if it's asymmetric or of the wrong size" {
+  singular = "the covariance matrix has to be finite and positive definite"
+  expect refusal(2, [[2.0, 0.0], [1.0, 2.0]]) == "the covariance matrix isn't symmetric"
+  expect refusal(2, [[2.0, 0.0], [2.0, 2.0]]) == singular
+  expect refusal(3, [[2.0, 1.0], [1.0, 2.0]])
+    == "the proposal's size isn't the model's number of dimensions"
+  expect refusal(3, [[2.0, 2.0], [2.0, 2.0]]) == singular
 }

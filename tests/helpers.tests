@@ -4,6 +4,7 @@ import math
 import random { Rng }
 import ../estimates/batch { Batch }
 import ../estimates/estimate { Estimate }
+import ../estimates/pair { Settings }
 import ../sampler/model { Model }
 
 pub fn normal_log_density(point: [F64]) -> F64 { -math.dot(point, point) / 2.0 }
@@ -43,6 +44,14 @@ pub fn far_normal() -> Model {
   Model { ..normal_from([0.0]), start: uniform_start(_, 20.0, [5.0]) }
 }
 
+// A standard normal target, whose coordinates each start between -2 and 2.
+pub fn spread_normal(dimensions: Size) -> Model {
+  Model {
+    ..normal_from(List.filled(dimensions, 0.0)),
+    start: uniform_start(_, 0.0, List.filled(dimensions, 2.0)),
+  }
+}
+
 // The coordinates are mu, the log of tau and the eight effects.
 fn schools_log_density(point: [F64]) -> F64 {
   results = [28.0, 8.0, -3.0, 7.0, -1.0, 1.0, 18.0, 12.0]
@@ -63,6 +72,10 @@ pub fn eight_schools() -> Model {
     log_density: schools_log_density,
     start: uniform_start(_, 0.0, List.filled(10, 2.0)),
   }
+}
+
+pub fn short_settings() -> Settings {
+  Settings { proposal: :step_size(2.0), lag: 20, warm_up: 5, samples: 20 }
 }
 
 pub fn unbiased_means(batch: Batch) -> List<Estimate> {

@@ -7,7 +7,8 @@ import meet {
 }
 import random { Rng }
 import ./helpers {
-  eight_schools, far_normal, has_mean, is_right, normal_from, unbiased_means, uniform_start,
+  eight_schools, far_normal, has_mean, is_right, normal_from, short_settings, spread_normal,
+  unbiased_means,
 }
 
 const any_error = F64.infinity()
@@ -205,29 +206,29 @@ test "nearly every seed reaches its precision, and few have four times the pairs
   expect reached >= 95 and wasteful <= 5
 }
 
-fn spread_normal(take quantities: fn([F64]) -> List<F64>) -> Model {
-  Model { ..normal_from([0.0]), start: uniform_start(_, 0.0, [2.0]), quantities }
+fn averaging(take quantities: fn([F64]) -> List<F64>) -> Model {
+  Model { ..spread_normal(1), quantities }
 }
 
 fn is_beyond_four(point: [F64]) -> List<F64> { [F64(Int(point[0] > 4.0))] }
 
 test "an event that no pair saw isn't known precisely" {
-  precision = run_tuned(spread_normal(is_beyond_four), each(1..=4), [0.000_003])
+  precision = run_tuned(averaging(is_beyond_four), each(1..=4), [0.000_003])
   mean = unbiased_means(precision.batch)[0]
   expect precision.batch.pairs.size == 100 and mean.mean == 0.0 and mean.standard_error == 0.0
   expect not precision.is_reached
 }
 
 test "an event that some pairs saw is" {
-  precision = run_tuned(spread_normal(is_beyond_two), each(1..=4), [0.001])
+  precision = run_tuned(averaging(is_beyond_two), each(1..=4), [0.001])
   expect precision.is_reached and is_right(unbiased_means(precision.batch)[0], 0.022_75)
 }
 
 fn with_a_constant(point: [F64]) -> List<F64> { [point[0], 0.1] }
 
 test "a constant needs a figure of infinity, which doesn't change the batch" {
-  finite = run_tuned(spread_normal(with_a_constant), 1, [0.01, 0.01])
-  infinite = run_tuned(spread_normal(with_a_constant), 1, [0.01, any_error])
+  finite = run_tuned(averaging(with_a_constant), 1, [0.01, 0.01])
+  infinite = run_tuned(averaging(with_a_constant), 1, [0.01, any_error])
   expect finite.batch.pairs == infinite.batch.pairs and finite.batch.pairs.size == 824
   expect infinite.is_reached and not finite.is_reached
 }
@@ -246,4 +247,15 @@ test "it's the corrected estimates that have to differ, and not the plain averag
   model = Model { ..normal_from([0.0]), quantities: is_at_the_start }
   precision = Precision.run(model, Settings { ..short(), samples: 1 }, 1, [1.0], 500, 1000)
   expect precision.batch.pairs.all(pair => pair.uncorrected == [1.0]) and precision.is_reached
+}
+
+fn nothing(_point: [F64]) -> List<F64> { [] }
+
+test "a model with no quantities takes no figures, and still shows its warm-up" {
+  model = averaging(nothing)
+  precision = Precision.run(model, short_settings(), 1, [], 500, 1000)
+  expect precision.is_reached and precision.batch.pairs.size == 100
+  expect precision.batch.means() is :unbiased([]) and precision.batch.warm_up_needed(0.01) == 8
+  expect Precision.run(model, short_settings(), 1, [1.0], 500, 1000) fails WrongNumberOfFigures(e)
+    and "{e}" == "the model has 0 quantities, and each needs one figure"
 }

@@ -4,7 +4,8 @@ import json
 import meet { Batch, Model, ModelError, OutOfBudget, Proposal, ProposalError, Tuning }
 import random { Rng }
 import ./helpers {
-  eight_schools, far_normal, is_right, mean_of, normal_from, unbiased_means, uniform_start,
+  eight_schools, far_normal, is_right, mean_of, normal_from, spread_normal, unbiased_means,
+  uniform_start,
 }
 
 const budget = 5_000_000
@@ -249,6 +250,24 @@ test "every budget gives settings that follow the rules, or says what was missin
   }
 
   expect endings == Set.of(["learning", "unmet", "lag", "settings"])
+}
+
+test "a trial that just fills a group has the settings of one with a pair more" {
+  (pairs, calls) = each((4096, 156_314), (4097, 156_349))
+  tuning = Tuning.run(spread_normal(1), 1, budget, 1.0 / F64(pairs), :step_size(2.0))
+  expect tuning.meeting_times.size == pairs and tuning.density_calls == calls
+  expect tuning.settings.warm_up == 17 and tuning.trial_lag == 27 and tuning.step_limit == 480
+}
+
+test "unstarted trial pairs count as unmet only if a started one is unmet too" {
+  (calls, ending) = each(
+    (19_999, "0 density calls, before any trial had a long enough lag"),
+    (20_000, "19999 density calls, while 7539 of its trial pairs hadn't met"),
+    (30_000, "24989 density calls, before any trial had a long enough lag"),
+  )
+
+  expect Tuning.run(spread_normal(1), 1, calls, 0.0001, :step_size(2.0)) fails OutOfBudget(failure)
+    and "{failure}" == "tuning ran out of budget after {ending}"
 }
 
 test "a budget that's more than enough changes nothing" (seed: Int) {

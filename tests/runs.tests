@@ -1,0 +1,57 @@
+// Runs and merges, as the package's users see them.
+
+import meet { Batch, MergeError, Model, ModelError, ProposalError, Settings, StepLimitTooLow }
+import random { Rng }
+import ./helpers { short_settings, spread_normal, unbiased_means }
+
+test "a step limit that's too low is reported before a bad proposal" {
+  (model, settings) = (spread_normal(1), Settings { ..short_settings(), proposal: :step_size(0.0) })
+  expect Batch.run(model, settings, 1, 10, step_limit: 23) fails StepLimitTooLow(error)
+    and "{error}" == "these settings need a step limit of at least 24"
+  expect Batch.run(model, settings, 1, 10, step_limit: 24) fails ProposalError(error)
+    and "{error}" == "a step size has to be positive and finite"
+}
+
+test "a smaller run has just the first pairs of a larger one, wherever its rounds end" {
+  batch = Batch.run(spread_normal(1), short_settings(), 1, 1025, 1000)
+  mean = unbiased_means(batch)[0]
+  expect mean.mean.to_fixed(6) == "0.001543" and mean.standard_error.to_fixed(6) == "0.014349"
+  expect batch.warm_up_needed(0.01) == 10
+  for pairs in [255, 256, 257, 512, 513] {
+    expect Batch.run(spread_normal(1), short_settings(), 1, pairs, 1000).pairs
+      == batch.pairs[..pairs]
+  }
+}
+
+// The leader of pair 600 has a start of the wrong size.
+fn either_side_but_one(edit rng: Rng) -> List<F64> {
+  var ahead = copy rng, bad = random.stream(1, 600)
+  if ahead.next() == bad.next() { return [0.0, 0.0] }
+  [if rng.chance(0.5) { 1000.0 } else { -1000.0 }]
+}
+
+fn positives(point: [F64]) -> List<F64> { point.filter(x => x > 0.0) }
+
+test "pairs that differ in their number of quantities are only found if no pair is bad" {
+  model = Model { ..spread_normal(1), start: either_side_but_one, quantities: positives }
+  settings = Settings { ..short_settings(), warm_up: 1, samples: 1 }
+  expect Batch.run(model, settings, 1, pairs: 600, step_limit: 20) fails ModelError(error)
+    and "{error}" == "the model has more quantities at some points than at others"
+  expect Batch.run(model, settings, 1, pairs: 601, step_limit: 20) fails ModelError(error)
+    and "{error}" == "the start [0, 0] doesn't have the model's number of dimensions"
+}
+
+test "a merge reports the model first, then the settings and then the seed" {
+  model = spread_normal(1)
+  (name, lag, message) = each(
+    ("another", 21, "the batches are from different models"),
+    (model.name[..], 21, "the batches have different settings"),
+    (model.name[..], 20, "both batches used the seed 1, so pairs would be counted twice"),
+  )
+
+  var batch = Batch.run(model, short_settings(), 1, 10, 1000)
+  before = copy batch.pairs
+  other = Batch.run(Model { ..model, name }, Settings { ..short_settings(), lag }, 1, 10, 1000)
+  expect batch.merge(other) fails MergeError(error) and "{error}" == message
+  expect batch.pairs == before and before.size == 10
+}
