@@ -6,6 +6,9 @@ import ./metropolis { Draw }
 import ./model { Count, Model, ModelError, State, draw_start, state_at }
 import ./proposal { Proposal, ProposalError, Scale }
 
+// Starting a pair calls the log density once for each chain.
+pub const calls_to_start = 2
+
 // After the chains meet there's only one state, so they can't part, and a step costs half as much.
 type Follower = apart(State) | met_at(Count)
 
@@ -60,7 +63,7 @@ pub fn start_chains(model: Model, take scale: Frozen<Scale>, lag: Count, take rn
     lag,
     time: 0,
     accepted: 0,
-    density_calls: 2,
+    density_calls: calls_to_start,
   }
 }
 

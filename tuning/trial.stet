@@ -4,8 +4,8 @@ import parallel
 import random
 import ./budget { Budget }
 import ./learn { walker_count }
-import ../sampler/chains { Chains, start_chains }
-import ../sampler/model { Count, Model, count_quantities, quantities_at, state_at }
+import ../sampler/chains { Chains, calls_to_start, start_chains }
+import ../sampler/model { Count, Model, ModelError, count_quantities, state_at }
 import ../sampler/proposal { Proposal, Scale }
 
 // There's only a Trial once all of its pairs have met.
@@ -16,7 +16,8 @@ pub data Trial { lag: Count, meeting_times: List<Count>, share_accepted: F64 }
 // make the warm-up look shorter than it is.
 //
 // A small tolerance needs millions of pairs, so they're run in groups, and only one group is held
-// at a time. A group is large enough that the cores seldom wait long for its last pair.
+// at a time. A group is large enough that the cores seldom wait long for its last pair. Only tests
+// pass `group_size`, so that a few pairs can fill several groups.
 pub fn Trial.run(
   model: Model,
   proposal: Proposal,
@@ -33,30 +34,41 @@ pub fn Trial.run(
   var meeting_times = List<Count>(), accepted = 0, quantities: Size? = none
   while meeting_times.size < pairs {
     first = meeting_times.size
-    if budget.left() < 2 * (pairs - first) { fail budget.ran_out(:no_long_enough_lag) }
-
     size = min(group_size, pairs - first)
-    budget.spend(2 * size)
+    later_pairs = pairs - first - size
+
+    pay_for_starts(size, later_pairs, edit budget)
     var group = parallel.filled_by(size, index => {
       start_chains(model, scale, lag, random.stream(seed, walker_count + first + index))
     })
 
-    count = quantities else count_quantities(model, group[0].leader_point())
-    quantities = count
-    check_quantities(model, group, count)
-
-    advance_all(edit group, edit budget)
-    times = group.filter_map(chains => chains.meeting_time())
-    if times.size < size {
-      fail budget.ran_out(:unmet_pairs(pairs - first - times.size))
-    }
-
-    check_quantities(model, group, count)
-    meeting_times.extend(times)
+    check_quantities(model, group, edit quantities)
+    meeting_times.extend(run_until_met(edit group, later_pairs, edit budget))
+    check_quantities(model, group, edit quantities)
     accepted += group.sum(chains => Int(chains.accepted))
   }
 
   Trial { lag, share_accepted: F64(accepted) / F64(meeting_times.sum()), meeting_times }
+}
+
+// A group isn't begun unless the later pairs could be started too, since the trial needs them all.
+// Every pair that has run so far has met, even partway through a trial, so the failure doesn't
+// blame the pairs. Tuning just lacks a finished trial, as it would if this one had never begun.
+fn pay_for_starts(pairs: Size, later_pairs: Size, edit budget: Budget) {
+  if budget.left() < calls_to_start * (pairs + later_pairs) {
+    fail budget.ran_out(:no_long_enough_lag)
+  }
+
+  budget.spend(calls_to_start * pairs)
+}
+
+// Returns each pair's meeting time. If the budget runs out first, the later pairs are unmet too.
+fn run_until_met(edit group: List<Chains>, later_pairs: Size, edit budget: Budget) -> List<Count> {
+  advance_all(edit group, edit budget)
+  times = group.filter_map(chains => chains.meeting_time())
+  unmet = group.size - times.size
+  if unmet > 0 { fail budget.ran_out(:unmet_pairs(unmet + later_pairs)) }
+  times
 }
 
 const most_calls_in_a_step = 2
@@ -97,7 +109,12 @@ fn advance(edit chains: Chains, allowance: Int) -> Int {
   chains.density_calls - before
 }
 
-// Tuning has no use for the quantities, but it shouldn't pass a model that a run would refuse.
-fn check_quantities(model: Model, group: [Chains], count: Size) {
-  for chains in group { _ = quantities_at(model, chains.leader_point(), count) }
+// Tuning has no use for the quantities, but it shouldn't pass a model that a run would refuse. The
+// trial's first point sets `count`, and every other has to have that many.
+fn check_quantities(model: Model, group: [Chains], edit count: Size?) {
+  for chains in group {
+    found = count_quantities(model, chains.leader_point())
+    if count is none { count = found }
+    if count != found { fail ModelError.uneven_quantities }
+  }
 }

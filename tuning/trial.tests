@@ -1,5 +1,4 @@
 import ./budget { OutOfBudget }
-import ../sampler/model { ModelError }
 import ../tests/helpers { normal_from }
 
 type Few = Int where 1 <= it <= 12
