@@ -6,6 +6,7 @@ pub module
 import ./estimates/batch
 import ./estimates/estimate
 import ./estimates/pair
+import ./estimates/plan
 import ./estimates/warm_up
 import ./precision/pilot
 import ./precision/precision
@@ -22,13 +23,13 @@ pub type Model = model.Model
 pub type ModelError = model.ModelError
 pub type Proposal = proposal.Proposal
 pub type ProposalError = proposal.ProposalError
-pub type Settings = pair.Settings
+pub type Settings = plan.Settings
 pub type Pair = pair.Pair
 pub type Outcome = pair.Outcome
 pub type Batch = batch.Batch
 pub type Means = batch.Means
 pub type Estimate = estimate.Estimate
-pub type StepLimitTooLow = batch.StepLimitTooLow
+pub type StepLimitTooLow = plan.StepLimitTooLow
 pub type WarmUpError = warm_up.WarmUpError
 pub type MergeError = batch.MergeError
 pub type Tuning = tuning.Tuning

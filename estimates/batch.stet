@@ -4,11 +4,12 @@ import json { Json }
 import parallel
 import random
 import ./estimate { Estimate, estimate_mean }
-import ./pair { Pair, Settings, estimate_of, has_finite_numbers, run_pair }
+import ./pair { Pair, estimate_of, has_finite_numbers, run_pair }
+import ./plan { Plan, Settings, StepLimitTooLow }
 import ./seeds { share_pairs }
 import ./warm_up { WarmUpError }
 import ../sampler/model { Count, Model, ModelError }
-import ../sampler/proposal { ProposalError, Scale, is_usable }
+import ../sampler/proposal { ProposalError, is_usable }
 
 // Callers can't change the pairs, since dropping the slow ones would bring the bias back.
 pub type Batch {
@@ -34,14 +35,6 @@ pub Batch is Json
 // An estimate of each quantity's mean. One unmet pair is enough to make them biased, by an amount
 // that their standard errors don't show.
 pub type Means = unbiased(List<Estimate>) | biased(estimates: List<Estimate>, unmet_pairs: Count)
-
-pub data StepLimitTooLow { fewest_steps: Int }
-
-StepLimitTooLow is Shown {
-  fn text(self) -> LogLine {
-    "these settings need a step limit of at least {@fewest_steps}"
-  }
-}
 
 pub type MergeError =
   | different_models
@@ -82,13 +75,14 @@ pub fn Batch.run(
     result.model_name == model.name and identical(result.settings, settings)
   }
 
-  // Each pair has its own stream of the caller's seed, and the caller's proposal and limit.
+  // Each pair has its own stream of the caller's seed, and the caller's settings and limit.
   claim if succeeds {
-    Scale(settings.proposal, model.dimensions) returns scale and every index, pair in result.pairs {
-      if run_pair(model, settings, scale, step_limit, random.stream(seed, index)) returns alone {
-        identical(pair, alone)
+    Plan(settings, model.dimensions, step_limit) returns plan
+      and every index, pair in result.pairs {
+        if run_pair(model, plan, random.stream(seed, index)) returns alone {
+          identical(pair, alone)
+        }
       }
-    }
   }
 
   // No pair is said to have met before its follower moved, or after the limit.
@@ -98,23 +92,20 @@ pub fn Batch.run(
     }
   }
 
-  fewest_steps = settings.fewest_steps()
-  if step_limit < fewest_steps { fail StepLimitTooLow { fewest_steps } }
-  scale = Scale(settings.proposal, model.dimensions)
+  plan = Plan(settings, model.dimensions, step_limit)
 
   // A parallel loop goes on after a failure, so the pairs are run in rounds. Each round doubles
   // them, since the cores also have to wait for each one's slowest pair.
   var finished = List<Pair>()
   while finished.size < pairs {
     invariant every index, pair in finished {
-      run_pair(model, settings, scale, step_limit, random.stream(seed, index)) returns alone
-        and identical(pair, alone)
+      run_pair(model, plan, random.stream(seed, index)) returns alone and identical(pair, alone)
     }
 
     first = finished.size
     size = min(max(first, first_round), pairs - first)
     finished.append(parallel.filled_by(size, index => {
-      run_pair(model, settings, scale, step_limit, random.stream(seed, first + index))
+      run_pair(model, plan, random.stream(seed, first + index))
     }))
   }
 

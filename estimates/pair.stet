@@ -11,29 +11,15 @@
 
 import math { ExactSum }
 import random { Rng }
+import ./plan { Plan, Settings }
 import ../sampler/chains { Chains, start_chains }
 import ../sampler/model { Count, Model, ModelError, count_quantities, quantities_at }
-import ../sampler/proposal { Proposal, Scale }
-
-// Any choice gives an unbiased estimate. A poor one gives a noisy one, or chains that are slow to
-// meet.
-pub data Settings {
-  proposal: Proposal,
-  lag: Count,      // How many steps the leader is ahead by.
-  warm_up: Size,   // How many steps the leader takes before its first sample.
-  samples: Count,  // How many of the leader's points in a row are averaged.
-}
 
 // An unmet pair's estimate lacks the rest of its correction, so it's still biased.
 pub type Outcome = met(time: Count, corrected: List<F64>) | unmet(truncated: List<F64>)
 
 // Each list has a number for each quantity. `uncorrected` is the plain average of the samples.
 pub data Pair { outcome: Outcome, uncorrected: List<F64> }
-
-// The least step limit that lets the leader get ahead and take all its samples.
-pub fn Settings.fewest_steps(self) -> Int { max(@lag, @last_sample()) }
-
-fn Settings.last_sample(self) -> Int { @warm_up + @samples - 1 }
 
 // How many steps the leader had taken when the chains met, including the lag.
 pub fn Pair.meeting_time(self) -> Count? {
@@ -51,21 +37,12 @@ pub fn has_finite_numbers(pair: Pair) -> Bool {
   pair.uncorrected.all(x => x.is_finite()) and estimate_of(pair).all(x => x.is_finite())
 }
 
-// The scale is that of the settings' proposal.
-pub fn run_pair(
-  model: Model,
-  settings: Settings,
-  scale: Scale,
-  step_limit: Count,
-  take rng: Rng,
-) -> Pair {
-  require step_limit >= settings.fewest_steps()
+pub fn run_pair(model: Model, plan: Plan, take rng: Rng) -> Pair {
+  claim if succeeds and result.outcome is :met(time, _) {
+    plan.settings.lag < time <= plan.step_limit
+  }
 
-  claim if succeeds and result.outcome is :met(time, _) { settings.lag < time <= step_limit }
   claim if succeeds { has_finite_numbers(result) }
-
-  // So what `follow` claims of the limit is about the caller's.
-  claim before follow(step_limit: limit) { limit == step_limit }
 
   // The pair is reported as it ended. Running a slow one again would bring the bias back.
   claim start_chains.calls.size <= 1 and follow.calls.size <= 1
@@ -73,16 +50,19 @@ pub fn run_pair(
     any follow returned pair { identical(pair, result) }
   }
 
-  // It runs with the caller's scale, settings and generator.
+  // It runs with the plan's scale and lag, and the caller's generator.
   claim before start_chains(scale: used, lag: lag, rng: generator) {
-    identical(used.value, scale) and lag == settings.lag and identical(generator, rng)
+    identical(used.value, plan.scale) and lag == plan.settings.lag and identical(generator, rng)
   }
 
-  claim before follow(settings: used) { identical(used, settings) }
+  // So what `follow` claims is about the plan's settings and limit.
+  claim before follow(settings: used, step_limit: limit) {
+    identical(used, plan.settings) and limit == plan.step_limit
+  }
 
   // Its own copy is quicker for a short pair than one whose count of owners the cores all change.
-  var chains = start_chains(model, Frozen.of(scale), settings.lag, rng)
-  follow(model, settings, step_limit, edit chains)
+  var chains = start_chains(model, Frozen.of(plan.scale), plan.settings.lag, rng)
+  follow(model, plan.settings, plan.step_limit, edit chains)
 }
 
 fn follow(model: Model, settings: Settings, step_limit: Count, edit chains: Chains) -> Pair {

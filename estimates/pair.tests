@@ -3,7 +3,7 @@ import tasks
 import ../tests/helpers { exponential_from, has_mean, mean_of, normal_from }
 
 fn run_alone(model: Model, settings: Settings, step_limit: Count, take rng: Rng) -> Pair {
-  run_pair(model, settings, Scale(settings.proposal, model.dimensions), step_limit, rng)
+  run_pair(model, Plan(settings, model.dimensions, step_limit), rng)
 }
 
 type Few = Int where 1 <= it <= 12

@@ -1,6 +1,6 @@
 import math
 import ./batch { Batch }
-import ./pair { Settings }
+import ./plan { Settings }
 import ../tests/helpers { mean_of, normal_from }
 
 test "the bound is the paper's mean of max(0, ceil((meeting time - lag - steps) / lag))" {

@@ -6,7 +6,7 @@
 
 import ../estimates/batch { Batch }
 import ../estimates/estimate { Estimate }
-import ../estimates/pair { Settings }
+import ../estimates/plan { Settings }
 import ../estimates/seeds { pilot_seed, share_pairs }
 import ../sampler/model { Count, Model, ModelError }
 

@@ -1,8 +1,9 @@
 // Runs as many pairs as a precision needs.
 
 import ./pilot { WrongNumberOfFigures, choose_pairs, pairs_run }
-import ../estimates/batch { Batch, StepLimitTooLow }
-import ../estimates/pair { Settings, estimate_of }
+import ../estimates/batch { Batch }
+import ../estimates/pair { estimate_of }
+import ../estimates/plan { Settings, StepLimitTooLow }
 import ../sampler/model { Count, Model, ModelError, draw_start }
 import ../sampler/proposal { ProposalError }
 

@@ -4,7 +4,7 @@ import math
 import random { Rng }
 import ../estimates/batch { Batch }
 import ../estimates/estimate { Estimate }
-import ../estimates/pair { Settings }
+import ../estimates/plan { Settings }
 import ../sampler/model { Model }
 
 pub fn normal_log_density(point: [F64]) -> F64 { -math.dot(point, point) / 2.0 }

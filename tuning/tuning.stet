@@ -4,7 +4,7 @@ import json { Json }
 import ./budget { Budget, OutOfBudget }
 import ./learn { learn }
 import ./trial { Trial }
-import ../estimates/pair { Settings }
+import ../estimates/plan { Settings }
 import ../estimates/seeds { tuning_seed }
 import ../estimates/warm_up { bound, steps_needed }
 import ../sampler/model { Count, Model, ModelError }
