@@ -37,20 +37,23 @@ pub type Chains {
 // Draws the two starting points independently.
 pub fn Chains.new(model: Model, proposal: Proposal, lag: Count, take rng: Rng) -> Chains
     fails ModelError | ProposalError {
-  claim if succeeds {
-    result.time == 0 and result.lag == lag and result.meeting_time() is none
-  }
-
-  // The model's log density is only ever called by `state_at`.
   claim state_at.calls.size <= 2
-  claim if succeeds { result.density_calls == state_at.calls.size }
+  claim if succeeds { result.has_just_started(lag) }
 
   start_chains(model, Frozen.of(Scale(proposal, model.dimensions)), lag, rng)
 }
 
-// This lets many pairs share one scale, since a covariance's is large and slow to work out.
+// This is how runs and trials start a pair, since they check a proposal once for all of theirs. A
+// trial holds thousands of pairs at a time, which share one scale. A run gives each its own copy.
 pub fn start_chains(model: Model, take scale: Frozen<Scale>, lag: Count, take rng: Rng) -> Chains
     fails ModelError {
+  // The model's log density is only ever called by `state_at`.
+  claim state_at.calls.size <= 2
+  claim if succeeds { result.has_just_started(lag) }
+
+  // So a trial pays just what a start costs.
+  claim if succeeds { state_at.calls.size == calls_to_start }
+
   leader = draw_start(model, edit rng)
   follower = draw_start(model, edit rng)
   Chains {
@@ -65,6 +68,11 @@ pub fn start_chains(model: Model, take scale: Frozen<Scale>, lag: Count, take rn
     accepted: 0,
     density_calls: calls_to_start,
   }
+}
+
+// No step has been taken, and every call of the log density so far has been counted.
+spec fn Chains.has_just_started(self, lag: Count) -> Bool {
+  @time == 0 and @lag == lag and @meeting_time() is none and @density_calls == state_at.calls.size
 }
 
 pub fn Chains.leader_point(self) -> [F64] { @leader.point }

@@ -58,6 +58,11 @@ test "my own proposal is checked as for a run, whatever the budget" {
   ])) fails ProposalError.wrong_size
 }
 
+test "my own proposal is checked even if the tolerance is too small for any trial" {
+  stuck = Proposal.step_size(0.0)
+  expect Tuning.run(settled_normal(), 1, budget, 1e-300, stuck) fails ProposalError.bad_step_size
+}
+
 // A start that one of the runs drew has the wrong size, which fails whatever draws it.
 fn start_unless_drawn(edit rng: Rng, drawn: [F64]) -> List<F64> {
   x = rng.normal()

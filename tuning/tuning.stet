@@ -74,7 +74,11 @@ pub fn Tuning.run(
 
   var calls = Budget(budget)
   chosen = proposal else learn(model, tuning_seed(seed), edit calls)
+
+  // Each trial works out its own scale, but a bad proposal has to be refused even if the tolerance
+  // is too small for any trial to run. This also shows the prover that the proposal is usable.
   _ = Scale(chosen, model.dimensions)
+
   try_longer_lags(model, chosen, tolerance, tuning_seed(seed), edit calls)
 }
 
