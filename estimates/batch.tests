@@ -1,14 +1,13 @@
-import random { Rng }
 import ../sampler/proposal { Proposal }
-import ../tests/helpers { chained_covariance, mean_of, normal_from }
-
-fn short() -> Settings {
-  Settings { proposal: :step_size(2.0), lag: 20, warm_up: 5, samples: 20 }
+import ../tests/helpers {
+  chained_covariance, mean_of, normal_from, positives, short_settings, start_on_either_side,
+  unbiased_means, uniform_start,
 }
 
 test "the corrected means are right where the plain ones are confidently wrong" {
-  batch = Batch.run(normal_from([8.0, -8.0]), short(), seed: 1, pairs: 3000, step_limit: 1000)
-  :unbiased(means) = batch.means() else panic("every pair should have met")
+  batch =
+    Batch.run(normal_from([8.0, -8.0]), short_settings(), seed: 1, pairs: 3000, step_limit: 1000)
+  means = unbiased_means(batch)
   expect means.size == 2
   for estimate in means {
     expect estimate.mean.abs() < 4.0 * estimate.standard_error < 0.3
@@ -29,7 +28,7 @@ test "the corrected means are right in five dimensions, with each kind of propos
 
   settings = Settings { proposal, lag: 150, warm_up: 0, samples: 150 }
   batch = Batch.run(model, settings, seed: 1, pairs: 1500, step_limit: 10_000)
-  :unbiased(means) = batch.means() else panic("every pair should have met")
+  means = unbiased_means(batch)
   expect means.size == 10
   for i, estimate in means {
     truth = if i < 5 { 0.0 } else { 1.0 }
@@ -44,9 +43,9 @@ fn event_log_density(point: [F64]) -> F64 { -((point[0] - event_time) / 1e-4).po
 
 test "a long run's mean is right for a narrow target that's far from zero" {
   model = Model { ..normal_from([event_time]), log_density: event_log_density }
-  settings = Settings { ..short(), proposal: :step_size(2e-4), samples: 20_000 }
+  settings = Settings { ..short_settings(), proposal: :step_size(2e-4), samples: 20_000 }
   batch = Batch.run(model, settings, seed: 1, pairs: 20, step_limit: 30_000)
-  :unbiased([estimate]) = batch.means() else panic("every pair should have met")
+  [estimate] = unbiased_means(batch) else panic("there should be one quantity")
   expect (estimate.mean - event_time).abs() < 4.0 * estimate.standard_error < 1e-5
 }
 
@@ -55,17 +54,17 @@ fn with_and_without(point: [F64], offset: F64) -> List<F64> {
   [offset + point[0], (offset + point[0]) - offset]
 }
 
-type Exponent = Int where 16 <= it <= 52
+type OffsetExponent = Int where 16 <= it <= 52
 
 test "adding a constant to a quantity adds just that to its means, met or not" (
   seed: Int,
-  exponent: Exponent,
+  exponent: OffsetExponent,
   fraction: u16,
   extra_samples: u8,
 ) {
   offset = (1.0 + F64(fraction) / 65_537.0).ldexp(exponent) * each(1.0, -1.0)
   model = Model { ..normal_from([20.0]), quantities: with_and_without(_, offset) }
-  settings = Settings { ..short(), lag: 2, samples: 1 + 8 * Int(extra_samples) }
+  settings = Settings { ..short_settings(), lag: 2, samples: 1 + 8 * Int(extra_samples) }
   batch = Batch.run(model, settings, seed, pairs: 3, step_limit: settings.fewest_steps())
   corrected = match batch.means() {
     :unbiased(means) | :biased(means, _) => means
@@ -81,8 +80,8 @@ test "adding a constant to a quantity adds just that to its means, met or not" (
 test "two standard errors cover the truth in about 95% of runs" {
   var covered = 0
   for seed in 0..300 {
-    batch = Batch.run(normal_from([3.0]), short(), seed, pairs: 40, step_limit: 1000)
-    :unbiased([estimate]) = batch.means() else panic("every pair should have met")
+    batch = Batch.run(normal_from([3.0]), short_settings(), seed, pairs: 40, step_limit: 1000)
+    [estimate] = unbiased_means(batch) else panic("there should be one quantity")
     if estimate.mean.abs() < 2.0 * estimate.standard_error { covered += 1 }
   }
 
@@ -91,9 +90,9 @@ test "two standard errors cover the truth in about 95% of runs" {
 
 test "one unmet pair makes the means biased, and a higher limit changes only that pair" {
   model = normal_from([10.0])
-  full = Batch.run(model, short(), seed: 1, pairs: 50, step_limit: 1000)
+  full = Batch.run(model, short_settings(), seed: 1, pairs: 50, step_limit: 1000)
   slowest = full.meeting_times().filter_map(time => time).max() else panic("no pair met")
-  cut = Batch.run(model, short(), seed: 1, pairs: 50, step_limit: slowest - 1)
+  cut = Batch.run(model, short_settings(), seed: 1, pairs: 50, step_limit: slowest - 1)
   expect full.means() is :unbiased(_) and cut.means() is :biased(_, 1)
   for index, pair in full.pairs {
     if pair.meeting_time() == slowest {
@@ -108,7 +107,7 @@ test "an unmet pair still counts in the means" {
   met = Pair { outcome: :met(20, [1.0]), uncorrected: [0.0] }
   batch = Batch {
     model_name: "by hand",
-    settings: short(),
+    settings: short_settings(),
     seeds: [1],
     pairs: [met, Pair { ..met, outcome: :unmet([5.0]) }],
   }
@@ -118,27 +117,28 @@ test "an unmet pair still counts in the means" {
 
 test "the step limit has to leave room for the lag and the samples" {
   model = normal_from([0.0])
-  expect Batch.run(model, short(), 1, 1, step_limit: 24) succeeds
-  expect Batch.run(model, short(), 1, 1, step_limit: 23) fails StepLimitTooLow { fewest_steps: 24 }
+  expect Batch.run(model, short_settings(), 1, 1, step_limit: 24) succeeds
+  expect Batch.run(model, short_settings(), 1, 1, step_limit: 23) fails StepLimitTooLow {
+    fewest_steps: 24,
+  }
 
-  lagging = Settings { ..short(), lag: 30 }
+  lagging = Settings { ..short_settings(), lag: 30 }
   expect Batch.run(model, lagging, 1, 1, step_limit: 29) fails StepLimitTooLow { fewest_steps: 30 }
 }
 
-fn either_side(edit rng: Rng) -> List<F64> {
-  [if rng.chance(0.5) { 1000.0 } else { -1000.0 }]
-}
-
-fn positives(point: [F64]) -> List<F64> { point.filter(x => x > 0.0) }
-
 test "every pair has to have the same number of quantities" {
-  model = Model { ..normal_from([0.0]), start: either_side, quantities: positives }
-  settings = Settings { ..short(), warm_up: 1, samples: 1 }
+  model = Model {
+    ..normal_from([0.0]),
+    start: start_on_either_side(_, 1000.0),
+    quantities: positives,
+  }
+
+  settings = Settings { ..short_settings(), warm_up: 1, samples: 1 }
   expect Batch.run(model, settings, 1, 20, step_limit: 20) fails ModelError.uneven_quantities
 }
 
 fn small_batch(seed: Int, step_limit: Count = 1000) -> Batch {
-  Batch.run(normal_from([10.0]), short(), seed, pairs: 30, step_limit: step_limit)
+  Batch.run(normal_from([10.0]), short_settings(), seed, pairs: 30, step_limit: step_limit)
 }
 
 test "batches with neighboring seeds share no pairs, and merge to the same means in any order" {
@@ -150,13 +150,11 @@ test "batches with neighboring seeds share no pairs, and merge to the same means
   expect forward.warm_up_bound(10) == backward.warm_up_bound(10)
 }
 
-fn uniform_start(edit rng: Rng) -> List<F64> { [rng.float()] }
-
 // Each pair's only sample is its first random number, so two are alike only if they shared a
 // generator.
-fn first_draws(seed: Int, pairs: Count) -> Batch {
-  model = Model { ..normal_from([0.0]), start: uniform_start }
-  Batch.run(model, Settings { ..short(), lag: 1, warm_up: 0, samples: 1 }, seed, pairs, 1)
+fn starts_only(seed: Int, pairs: Count) -> Batch {
+  model = Model { ..normal_from([0.0]), start: uniform_start(_, 0.5, [0.5]) }
+  Batch.run(model, Settings { ..short_settings(), lag: 1, warm_up: 0, samples: 1 }, seed, pairs, 1)
 }
 
 fn different_pairs(pairs: [Pair]) -> Size {
@@ -164,7 +162,7 @@ fn different_pairs(pairs: [Pair]) -> Size {
 }
 
 test "no pair of a large batch is repeated, or left out of its means" {
-  batch = first_draws(1, pairs: 150_000)
+  batch = starts_only(1, pairs: 150_000)
   expect different_pairs(batch.pairs) == 150_000
 
   :biased([estimate], 150_000) = batch.means() else panic("no pair can meet in one step")
@@ -176,8 +174,8 @@ test "no pair of a large batch is repeated, or left out of its means" {
 test "seeds that differ in their sign, or in any one bit, share no pairs" {
   var seeds: List<Int> = [5, -5, 0, -1, Int.max_value(), Int.min_value(), Int.min_value() + 5]
   for bit in 0..63 { seeds.push(5 ^ (1 << bit)) }
-  var batch = first_draws(seeds[0], pairs: 20)
-  for seed in seeds[1..] { batch.merge(first_draws(seed, pairs: 20)) }
+  var batch = starts_only(seeds[0], pairs: 20)
+  for seed in seeds[1..] { batch.merge(starts_only(seed, pairs: 20)) }
   expect different_pairs(batch.pairs) == 20 * seeds.size
 }
 
@@ -185,8 +183,8 @@ test "seeds that differ in their sign, or in any one bit, share no pairs" {
 fn hashed(machine: u64) -> Int { Int.wrap(machine *% 0x9e37_79b9_7f4a_7c15) }
 
 test "different seeds are merged just if they share no pairs" {
-  var batch = first_draws(hashed(40), pairs: 3)
-  other = first_draws(hashed(u64(each(0..80))), pairs: 7)
+  var batch = starts_only(hashed(40), pairs: 3)
+  other = starts_only(hashed(u64(each(0..80))), pairs: 7)
   if other.seeds == batch.seeds { return }
 
   if different_pairs(batch.pairs + other.pairs) == 10 {
@@ -197,9 +195,9 @@ test "different seeds are merged just if they share no pairs" {
 }
 
 test "seeds that share pairs are found among those of merged batches" {
-  var first = first_draws(1, pairs: 3), second = first_draws(2, pairs: 3)
-  first.merge(first_draws(hashed(40), pairs: 3))
-  second.merge(first_draws(hashed(44), pairs: 3))
+  var first = starts_only(1, pairs: 3), second = starts_only(2, pairs: 3)
+  first.merge(starts_only(hashed(40), pairs: 3))
+  second.merge(starts_only(hashed(44), pairs: 3))
   expect first.merge(second) fails MergeError.overlapping_seeds(hashed(40), hashed(44))
   expect first.pairs.size == 6
 }
@@ -222,8 +220,8 @@ test "merging in an unmet pair loses the claim to be unbiased" {
 test "batches from different experiments aren't merged" {
   var batch = small_batch(1)
   model = each(normal_from([3.0]), Model { ..normal_from([1.0, 1.0]), name: batch.model_name })
-  expect batch.merge(Batch.run(model, short(), 2, 1, 1000)) fails :different_models
+  expect batch.merge(Batch.run(model, short_settings(), 2, 1, 1000)) fails :different_models
 
-  lagging = Batch.run(normal_from([10.0]), Settings { ..short(), lag: 21 }, 2, 1, 1000)
+  lagging = Batch.run(normal_from([10.0]), Settings { ..short_settings(), lag: 21 }, 2, 1, 1000)
   expect batch.merge(lagging) fails :different_settings
 }

@@ -1,14 +1,14 @@
 import sim
 import tasks
-import ../tests/helpers { exponential_from, has_mean, mean_of, normal_from }
+import ../tests/helpers {
+  UpTo12, constant, exponential_from, has_mean, mean_of, normal_from, positives, two_moments,
+}
 
 fn run_alone(model: Model, settings: Settings, step_limit: Count, take rng: Rng) -> Pair {
   run_pair(model, Plan(settings, model.dimensions, step_limit), rng)
 }
 
-type Few = Int where 1 <= it <= 12
-
-fn short(lag: Count, warm_up: Size, samples: Count) -> Settings {
+fn settings_of(lag: Count, warm_up: Size, samples: Count) -> Settings {
   Settings { proposal: :step_size(2.0), lag, warm_up, samples }
 }
 
@@ -44,8 +44,13 @@ fn plain_estimate(
   (mean_of(xs[first..end]), mean_of(sums))
 }
 
-test "the running sums agree with the definition" (seed: u32, lag: Few, first: Few, samples: Few) {
-  (model, settings) = (normal_from([12.0]), short(lag, first - 1, samples))
+test "the running sums agree with the definition" (
+  seed: u32,
+  lag: UpTo12,
+  first: UpTo12,
+  samples: UpTo12,
+) {
+  (model, settings) = (normal_from([12.0]), settings_of(lag, first - 1, samples))
   pair = run_alone(model, settings, 300, random.new(seed))
   (average, estimate) = plain_estimate(model, settings, 300, random.new(seed))
   expect pair.uncorrected[0].is_near(average, 1e-10) and corrected(pair)[0].is_near(estimate, 1e-10)
@@ -53,11 +58,11 @@ test "the running sums agree with the definition" (seed: u32, lag: Few, first: F
 
 test "at every step limit, an unmet pair has all of the correction that it had reached" (
   seed: u32,
-  lag: Few,
-  first: Few,
-  samples: Few,
+  lag: UpTo12,
+  first: UpTo12,
+  samples: UpTo12,
 ) {
-  (model, settings) = (normal_from([30.0]), short(lag, first - 1, samples))
+  (model, settings) = (normal_from([30.0]), settings_of(lag, first - 1, samples))
   met_at = run_alone(model, settings, 1000, random.new(seed)).meeting_time()
     else panic("the pair should have met")
   for step_limit in settings.fewest_steps()..met_at {
@@ -68,11 +73,9 @@ test "at every step limit, an unmet pair has all of the correction that it had r
   }
 }
 
-fn moments(point: [F64]) -> List<F64> { [point[0], point[0] * point[0]] }
-
 test "the correction removes the bias of a bad start" {
-  model = Model { ..exponential_from(5.0), quantities: moments }
-  settings = each(short(1, 0, 1), short(3, 2, 7), short(20, 1, 4))
+  model = Model { ..exponential_from(5.0), quantities: two_moments }
+  settings = each(settings_of(1, 0, 1), settings_of(3, 2, 7), settings_of(20, 1, 4))
   pairs = List.filled_by(8000, index => run_alone(model, settings, 1000, random.stream(1, index)))
   expect mean_of(pairs.map(pair => pair.uncorrected[0])) > 2.5
   expect has_mean(pairs.map(pair => corrected(pair)[0]), 1.0)
@@ -80,7 +83,7 @@ test "the correction removes the bias of a bad start" {
 }
 
 test "a pair may meet on its last step, and is unmet with one step fewer" (seed: u32) {
-  (model, settings) = (normal_from([12.0]), short(2, 0, 2))
+  (model, settings) = (normal_from([12.0]), settings_of(2, 0, 2))
   pair = run_alone(model, settings, 1000, random.new(seed))
   time = pair.meeting_time() else panic("the pair should have met")
   expect run_alone(model, settings, time, random.new(seed)) == pair
@@ -89,19 +92,16 @@ test "a pair may meet on its last step, and is unmet with one step fewer" (seed:
   }
 }
 
-fn constant(_point: [F64], value: F64) -> List<F64> { [value] }
-fn positives(point: [F64]) -> List<F64> { point.filter(x => x > 0.0) }
-
-fn run_with(take quantities: fn([F64]) -> List<F64>) -> Pair {
-  run_alone(Model { ..normal_from([1.0]), quantities }, short(1, 0, 100), 1000, random.new(1))
+fn pair_averaging(take quantities: fn([F64]) -> List<F64>) -> Pair {
+  run_alone(Model { ..normal_from([1.0]), quantities }, settings_of(1, 0, 100), 1000, random.new(1))
 }
 
 test "quantities that can't be averaged are an error" {
-  expect run_with(
+  expect pair_averaging(
     constant(_, each(F64.nan(), F64.infinity()))
   ) fails ModelError.quantity_not_finite(_)
-  expect run_with(constant(_, 1e308)) fails ModelError.quantities_too_large
-  expect run_with(positives) fails ModelError.uneven_quantities
+  expect pair_averaging(constant(_, 1e308)) fails ModelError.quantities_too_large
+  expect pair_averaging(positives) fails ModelError.uneven_quantities
 }
 
 fn inverse(point: [F64]) -> List<F64> { [1.0 / point[0]] }
@@ -110,7 +110,7 @@ test "a quantity that isn't finite at the start is an error, even with a warm-up
   model = Model { ..normal_from([0.0]), quantities: inverse }
   for seed in 0..20 {
     rng = random.new(seed)
-    expect run_alone(model, short(1, 2, 5), 1000, rng) fails ModelError.quantity_not_finite(_)
+    expect run_alone(model, settings_of(1, 2, 5), 1000, rng) fails ModelError.quantity_not_finite(_)
   }
 }
 
@@ -140,11 +140,11 @@ fn run_past(trap: Trap, settings: Settings, seed: u32) -> Pair {
 // A panic can't be ignored, so it shows whether the run asks about the trap.
 test "a run fails just if the model gives it a NaN, whenever that is" (
   seed: u32,
-  lag: Few,
-  first: Few,
+  lag: UpTo12,
+  first: UpTo12,
 ) {
   sim.allow_panics(1)
-  settings = short(lag, first - 1, 3)
+  settings = settings_of(lag, first - 1, 3)
   trap = Trap { is_in_density: each(true, false), low: F64(each(0..8)), does_panic: true }
   quiet = Trap { ..trap, does_panic: false }
   if tasks.isolated(() => run_past(trap, settings, seed)) succeeds {

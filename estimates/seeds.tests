@@ -1,6 +1,6 @@
 import random
 
-type Few = Int where 1 <= it <= 8
+type UpTo8 = Int where 1 <= it <= 8
 
 fn after_increments(seed: Int, count: Int) -> Int {
   Int.wrap(u64.wrap(seed) +% u64.wrap(count) *% 0x9e37_79b9_7f4a_7c15)
@@ -14,8 +14,8 @@ fn first_numbers(seed: Int, index: Int) -> (u64, u64) {
 
 test "runs share pairs just if a search of their generators finds one in both" (
   first: Int,
-  first_pairs: Few,
-  second_pairs: Few,
+  first_pairs: UpTo8,
+  second_pairs: UpTo8,
   unrelated: Int,
 ) {
   generators = List.filled_by(first_pairs, index => first_numbers(first, index))

@@ -9,12 +9,12 @@ test "the bound is the paper's mean of max(0, ceil((meeting time - lag - steps) 
     == [1.5, 1.0, 1.0, 0.75, 0.25, 0.0]
 }
 
-type Few = Int where 1 <= it <= 20
+type UpTo20 = Int where 1 <= it <= 20
 
 test "the steps needed are the first that are within the tolerance" (
   delays: List<u8>,
-  lag: Few,
-  share: Few,
+  lag: UpTo20,
+  share: UpTo20,
 ) {
   var times: List<Count> = [lag]
   for delay in delays { times.push(lag + delay) }
@@ -88,9 +88,9 @@ fn plain_bound(batch: Batch, steps: Int) -> F64 {
 
 test "a batch's bound and its warm-up needed come from its meeting times and its lag alone" (
   seed: Int,
-  lag: Few,
-  warm_up: Few,
-  samples: Few,
+  lag: UpTo20,
+  warm_up: UpTo20,
+  samples: UpTo20,
 ) {
   settings = Settings { proposal: :step_size(1.0), lag, warm_up, samples }
   batch = Batch.run(normal_from([6.0]), settings, seed, pairs: 16, step_limit: 1000)

@@ -1,29 +1,22 @@
 import random { Rng }
-import ../tests/helpers { normal_from }
-
-// Chains that can't move, with one sample and no correction. So a pair costs very little, and
-// its estimate is just what the leader's start was.
-fn frozen() -> Settings {
-  Settings { proposal: :step_size(1e9), lag: 1, warm_up: 1, samples: 1 }
-}
-
-fn normal_start(edit rng: Rng) -> List<F64> { [rng.normal()] }
+import ../tests/helpers { frozen_settings, more_when_far_out, normal_from, settled_normal }
 
 test "the larger a batch is, the narrower its margin" {
-  model = Model { ..normal_from([0.0]), start: normal_start }
+  model = settled_normal()
   (needed, least, most) = each((100, 1.5, 3.0), (2500, 1.3, 2.0), (40_000, 1.25, 1.5))
-  pairs = choose_pairs(model, frozen(), each(1..=5), [1.0 / F64(needed).sqrt()], 1_000_000, 1)
+  pairs =
+    choose_pairs(model, frozen_settings(), each(1..=5), [1.0 / F64(needed).sqrt()], 1_000_000, 1)
   expect least < F64(pairs) / F64(needed) < most
 }
 
 test "a figure that's out of reach gets all that the pilot leaves, which is most of the cap" {
-  model = Model { ..normal_from([0.0]), start: normal_start }
+  model = settled_normal()
   (cap, pilot) = each((500, 200), (7999, 200), (8000, 400), (100_000, 3200))
-  expect choose_pairs(model, frozen(), 1, [each(1e-5, 5e-324)], cap, 1) == cap - pilot
+  expect choose_pairs(model, frozen_settings(), 1, [each(1e-5, 5e-324)], cap, 1) == cap - pilot
 }
 
 test "a quantity that never varies needs the fewest pairs, whatever its figure and the cap" {
-  expect choose_pairs(normal_from([3.0]), frozen(), 1, [5e-324], Int.max_value(), 1) == 100
+  expect choose_pairs(normal_from([3.0]), frozen_settings(), 1, [5e-324], Int.max_value(), 1) == 100
 }
 
 // The first pair of the pilot starts at 50.
@@ -38,7 +31,7 @@ test "one wild pair in the first round doesn't set the size of the batch" {
 
   // It takes 2,500 pairs, and the first round alone would call for about 70,000. In a pilot of
   // 1,600 the wild pair makes the variance 2.6, which with the margin calls for about 10,000.
-  expect 9000 < choose_pairs(model, frozen(), seed, [0.02], 100_000, 1) < 11_000
+  expect 9000 < choose_pairs(model, frozen_settings(), seed, [0.02], 100_000, 1) < 11_000
 }
 
 // Pairs of the pilot's first round start near 0, and all others at 1000.
@@ -52,12 +45,15 @@ fn start_by_round(edit rng: Rng) -> List<F64> {
   [1000.0]
 }
 
-fn more_when_far_out(point: [F64]) -> List<F64> {
-  if point[0] > 100.0 { point + point } else { point }
-}
-
 test "every round has to have the same number of quantities" {
   model = Model { ..normal_from([0.0]), start: start_by_round, quantities: more_when_far_out }
-  expect choose_pairs(model, frozen(), 1, [1.0], 100_000, 1) == 100
-  expect choose_pairs(model, frozen(), 1, [0.001], 100_000, 1) fails ModelError.uneven_quantities
+  expect choose_pairs(model, frozen_settings(), 1, [1.0], 100_000, 1) == 100
+  expect choose_pairs(
+    model,
+    frozen_settings(),
+    1,
+    [0.001],
+    100_000,
+    1,
+  ) fails ModelError.uneven_quantities
 }

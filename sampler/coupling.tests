@@ -1,6 +1,8 @@
 import random { Rng }
 import ./proposal { Proposal }
-import ../tests/helpers { chained_covariance, exponential_from, has_chance, has_mean, normal_from }
+import ../tests/helpers {
+  chained_covariance, exponential_from, flat, has_chance, has_mean, normal_from,
+}
 
 // Two chains about to take a step. `step_density` is their proposal's density, written out by hand.
 data Case {
@@ -119,8 +121,6 @@ test "the chains meet as often as any coupling could make them" {
     expect has_chance(case.landings().map(both => both.0 == both.1), overlap)
   }
 }
-
-fn flat(_point: [F64]) -> F64 { 0.0 }
 
 // A flat density accepts every proposal.
 test "the proposals coincide as often as possible" {

@@ -1,6 +1,6 @@
 import ../tests/helpers { exponential_from, normal_from }
 
-fn constant(_point: [F64], value: F64) -> F64 { value }
+fn constant_log_density(_point: [F64], value: F64) -> F64 { value }
 
 test "a start has to be a point of the target" {
   var rng = random.new(1)
@@ -13,6 +13,10 @@ test "a start has to be a point of the target" {
 }
 
 test "a log density of NaN or infinity is an error" {
-  model = Model { ..normal_from([0.0]), log_density: constant(_, each(F64.nan(), F64.infinity())) }
+  model = Model {
+    ..normal_from([0.0]),
+    log_density: constant_log_density(_, each(F64.nan(), F64.infinity())),
+  }
+
   expect state_at(model, [1.0]) fails :bad_density(_)
 }

@@ -5,7 +5,7 @@ import meet { Batch, Chains, Precision, Proposal, ProposalError, Settings, Tunin
 import random
 import ./helpers { normal_from, sample_covariance, short_settings, spread_normal }
 
-fn settings_with(take proposal: Proposal) -> Settings {
+fn long_settings(take proposal: Proposal) -> Settings {
   Settings { proposal, lag: 50, warm_up: 10, samples: 200 }
 }
 
@@ -21,7 +21,7 @@ fn is_accepted(take rows: List<List<F64>>) -> Bool {
 
 test "a run refuses steps that stay on a line, whatever their size" {
   v = F64(each(1..=100))
-  (model, settings) = (normal_from([3.0, -3.0]), settings_with(:covariance([[v, v], [v, v]])))
+  (model, settings) = (normal_from([3.0, -3.0]), long_settings(:covariance([[v, v], [v, v]])))
   expect Batch.run(model, settings, 1, 100, 1_000_000) fails ProposalError.not_positive_definite
 }
 
@@ -30,7 +30,7 @@ test "a tuning and a run to a precision refuse them too" {
   expect Tuning.run(model, 1, 1_000_000, proposal: line) fails ProposalError.not_positive_definite
   expect Precision.run(
     model,
-    settings_with(line),
+    long_settings(line),
     1,
     [0.1, 0.1],
     500,
@@ -40,7 +40,7 @@ test "a tuning and a run to a precision refuse them too" {
 
 test "a saved batch or tuning that has them doesn't read" {
   (model, proposal) = (normal_from([3.0, -3.0]), Proposal.covariance([[2.0, 1.0], [1.0, 2.0]]))
-  batch = json.encode(Batch.run(model, settings_with(proposal), 1, 5, 1000))
+  batch = json.encode(Batch.run(model, long_settings(proposal), 1, 5, 1000))
   tuning = json.encode(Tuning.run(model, 1, 1_000_000, proposal: proposal))
   expect json.decode<Batch>(batch) succeeds
   expect json.decode<Tuning>(tuning) succeeds

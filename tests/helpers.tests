@@ -1,4 +1,4 @@
-// Targets whose answers are known, and ways to judge a random sample.
+// What several test files use: models and their parts, settings, and ways to judge a random sample.
 
 import math
 import random { Rng }
@@ -7,13 +7,41 @@ import ../estimates/estimate { Estimate }
 import ../estimates/plan { Settings }
 import ../sampler/model { Model }
 
+// For a generated lag, or a number of pairs or samples.
+pub type UpTo12 = Int where 1 <= it <= 12
+
 pub fn normal_log_density(point: [F64]) -> F64 { -math.dot(point, point) / 2.0 }
 
 pub fn exponential_log_density(point: [F64]) -> F64 {
   if point[0] < 0.0 { -F64.infinity() } else { -point[0] }
 }
 
+pub fn flat(_point: [F64]) -> F64 { 0.0 }
+
+// It's NaN below 0, where it should be -F64.infinity().
+pub fn forgets_its_edge(point: [F64]) -> F64 { point[0].ln() - point[0] }
+
 pub fn start_at(edit _rng: Rng, point: [F64]) -> List<F64> { point }
+pub fn normal_start(edit rng: Rng) -> List<F64> { [rng.normal()] }
+
+// Coordinate i is uniform within `reaches[i]` of the center.
+pub fn uniform_start(edit rng: Rng, center: F64, reaches: [F64]) -> List<F64> {
+  reaches.map(reach => center + reach * (2.0 * rng.float() - 1.0))
+}
+
+pub fn start_on_either_side(edit rng: Rng, distance: F64) -> List<F64> {
+  [if rng.chance(0.5) { distance } else { -distance }]
+}
+
+pub fn constant(_point: [F64], value: F64) -> List<F64> { [value] }
+pub fn two_moments(point: [F64]) -> List<F64> { [point[0], point[0] * point[0]] }
+
+// These two give more quantities at some points than at others.
+pub fn positives(point: [F64]) -> List<F64> { point.filter(x => x > 0.0) }
+
+pub fn more_when_far_out(point: [F64]) -> List<F64> {
+  if point[0] > 100.0 { point + point } else { point }
+}
 
 // A standard normal target, whose chains all start at one point.
 pub fn normal_from(point: [F64]) -> Model {
@@ -35,11 +63,10 @@ pub fn exponential_from(x: F64) -> Model {
   }
 }
 
-// Coordinate i is uniform within `reaches[i]` of the center.
-pub fn uniform_start(edit rng: Rng, center: F64, reaches: [F64]) -> List<F64> {
-  reaches.map(reach => center + reach * (2.0 * rng.float() - 1.0))
-}
+// A standard normal target, whose chains start as if they had already warmed up.
+pub fn settled_normal() -> Model { Model { ..normal_from([0.0]), start: normal_start } }
 
+// A standard normal target, whose chains start between 15 and 25.
 pub fn far_normal() -> Model {
   Model { ..normal_from([0.0]), start: uniform_start(_, 20.0, [5.0]) }
 }
@@ -76,6 +103,12 @@ pub fn eight_schools() -> Model {
 
 pub fn short_settings() -> Settings {
   Settings { proposal: :step_size(2.0), lag: 20, warm_up: 5, samples: 20 }
+}
+
+// Chains that can't move, with one sample and no correction. So a pair costs very little, and
+// its estimate is just what the leader's start was.
+pub fn frozen_settings() -> Settings {
+  Settings { proposal: :step_size(1e9), lag: 1, warm_up: 1, samples: 1 }
 }
 
 pub fn unbiased_means(batch: Batch) -> List<Estimate> {

@@ -7,7 +7,8 @@ import meet {
 }
 import random { Rng }
 import ./helpers {
-  eight_schools, far_normal, has_mean, is_right, normal_from, short_settings, spread_normal,
+  constant, eight_schools, far_normal, forgets_its_edge, frozen_settings, has_mean, is_right,
+  more_when_far_out, normal_from, settled_normal, short_settings, spread_normal, two_moments,
   unbiased_means,
 }
 
@@ -31,8 +32,6 @@ test "a precision that's easy to reach still gets 100 pairs" {
   precision = run_tuned(far_normal(), each(1..=5), [each(1.0, any_error)])
   expect precision.is_reached and precision.batch.pairs.size == 100
 }
-
-fn two_moments(point: [F64]) -> List<F64> { [point[0], point[0] * point[0]] }
 
 test "the hardest figure decides the number of pairs" {
   set_time_limit(120s)
@@ -75,12 +74,13 @@ test "a cap that's too low misses the precision, and still gives a batch that's 
   expect is_right(unbiased_means(precision.batch)[0], 0.0)
 }
 
-fn short() -> Settings {
+fn tiny_settings() -> Settings {
   Settings { proposal: :step_size(2.0), lag: 5, warm_up: 0, samples: 5 }
 }
 
 test "biased means haven't reached any precision" {
-  precision = Precision.run(far_normal(), short(), each(1..=5), [1000.0], 100_000, step_limit: 10)
+  precision =
+    Precision.run(far_normal(), tiny_settings(), each(1..=5), [1000.0], 100_000, step_limit: 10)
   expect precision.batch.means() is :biased([mean], _) and mean.standard_error < 1.0
   expect not precision.is_reached
 }
@@ -88,10 +88,10 @@ test "biased means haven't reached any precision" {
 test "a standard error that equals its figure is within it, and one that's any larger isn't" {
   // The cap decides the number of pairs, so all three batches are the same.
   model = normal_from([0.0])
-  batch = Precision.run(model, short(), 1, [1e-300], 500, 1000).batch
+  batch = Precision.run(model, tiny_settings(), 1, [1e-300], 500, 1000).batch
   error = unbiased_means(batch)[0].standard_error
   figure = each(error, F64.from_bits(error.bits() - 1))
-  precision = Precision.run(model, short(), 1, [figure], 500, 1000)
+  precision = Precision.run(model, tiny_settings(), 1, [figure], 500, 1000)
   expect precision.batch.pairs == batch.pairs and precision.is_reached == (figure == error)
 }
 
@@ -110,22 +110,22 @@ test "figures of the wrong size fail, and say how many quantities the model has"
 
 test "there's a figure for each quantity, and not for each dimension" {
   model = Model { ..normal_from([0.0]), quantities: two_moments }
-  expect Precision.run(model, short(), 1, [1.0], 500, 1000) fails WrongNumberOfFigures {
+  expect Precision.run(model, tiny_settings(), 1, [1.0], 500, 1000) fails WrongNumberOfFigures {
     quantities: 2,
   }
 }
 
-fn forgets_its_edge(point: [F64]) -> F64 { point[0].ln() - point[0] }
-
 test "whatever fails a run fails this one too" {
   model = normal_from([1.0])
-  expect Precision.run(model, short(), 1, [1.0], 500, 4) fails StepLimitTooLow { fewest_steps: 5 }
+  expect Precision.run(model, tiny_settings(), 1, [1.0], 500, 4) fails StepLimitTooLow {
+    fewest_steps: 5,
+  }
 
-  stuck = Settings { ..short(), proposal: :step_size(0.0) }
+  stuck = Settings { ..tiny_settings(), proposal: :step_size(0.0) }
   expect Precision.run(model, stuck, 1, [1.0], 500, 1000) fails ProposalError.bad_step_size
 
   broken = Model { ..model, log_density: forgets_its_edge }
-  expect Precision.run(broken, short(), 1, [1.0], 500, 1000) fails ModelError.bad_density(_)
+  expect Precision.run(broken, tiny_settings(), 1, [1.0], 500, 1000) fails ModelError.bad_density(_)
 }
 
 // The first random number of each start that a batch with this seed would draw.
@@ -151,23 +151,36 @@ fn with_batch_starting_at(point: [F64], seed: Int) -> Model {
 
 test "a batch's own pairs have no say in how many it has, even when it misses" {
   seed = each(1..=5)
-  calm = Precision.run(with_batch_starting_at([0.0], seed), short(), seed, [0.05], 100_000, 1000)
-  wild = Precision.run(with_batch_starting_at([30.0], seed), short(), seed, [0.05], 100_000, 1000)
+  calm =
+    Precision.run(with_batch_starting_at([0.0], seed), tiny_settings(), seed, [0.05], 100_000, 1000)
+  wild = Precision.run(
+    with_batch_starting_at([30.0], seed),
+    tiny_settings(),
+    seed,
+    [0.05],
+    100_000,
+    1000,
+  )
   expect calm.is_reached and not wild.is_reached and wild.batch.unmet_pairs() == 0
   expect 100 < calm.batch.pairs.size == wild.batch.pairs.size
 }
 
-fn more_when_far_out(point: [F64]) -> List<F64> {
-  if point[0] > 1000.0 { [0.0, 0.0] } else { [0.0] }
-}
-
 test "a bad answer that only the batch gets fails the run" {
   model = with_batch_starting_at([], 1)
-  expect Precision.run(model, short(), 1, [1.0], 500, 10) fails ModelError.wrong_dimensions(_)
+  expect Precision.run(model, tiny_settings(), 1, [1.0], 500, 10) fails ModelError.wrong_dimensions(
+    _
+  )
 
   uneven = Model { ..with_batch_starting_at([2000.0], 1), quantities: more_when_far_out }
-  expect Batch.run(uneven, short(), 1, 100, 10) succeeds
-  expect Precision.run(uneven, short(), 1, [1.0], 500, 10) fails ModelError.uneven_quantities
+  expect Batch.run(uneven, tiny_settings(), 1, 100, 10) succeeds
+  expect Precision.run(
+    uneven,
+    tiny_settings(),
+    1,
+    [1.0],
+    500,
+    10,
+  ) fails ModelError.uneven_quantities
 }
 
 // It's 1 for about 2.3% of a standard normal, so a batch's standard error rises with its mean.
@@ -175,17 +188,14 @@ fn is_beyond_two(point: [F64]) -> List<F64> {
   [if point[0] > 2.0 { 1.0 } else { 0.0 }]
 }
 
-fn normal_start(edit rng: Rng) -> List<F64> { [rng.normal()] }
-
 test "a rare event's chance is right on average over many seeds" {
   set_time_limit(120s)
 
   // Each pair's estimate is whether its leader started beyond 2, so about 220 pairs are needed.
   // Stopping when a batch first looked that precise would give a chance of under 0.02.
-  model = Model { ..normal_from([0.0]), start: normal_start, quantities: is_beyond_two }
-  frozen = Settings { proposal: :step_size(1e9), lag: 1, warm_up: 1, samples: 1 }
+  model = Model { ..settled_normal(), quantities: is_beyond_two }
   means = List.filled_by(1000, seed => {
-    batch = Precision.run(model, frozen, seed, [0.01], 100_000, step_limit: 1).batch
+    batch = Precision.run(model, frozen_settings(), seed, [0.01], 100_000, step_limit: 1).batch
     batch.uncorrected_means()[0].mean
   })
 
@@ -233,19 +243,18 @@ test "a constant needs a figure of infinity, which doesn't change the batch" {
   expect infinite.is_reached and not finite.is_reached
 }
 
-fn constant(_point: [F64], value: F64) -> List<F64> { [value] }
-
 test "no constant reaches a finite figure, however its mean is rounded" (numerator: i16) {
   model = Model { ..normal_from([0.0]), quantities: constant(_, F64(numerator) / 97.0) }
   figure = each(F64.max_value(), any_error)
-  expect Precision.run(model, short(), 1, [figure], 500, 1000).is_reached == (figure == any_error)
+  expect Precision.run(model, tiny_settings(), 1, [figure], 500, 1000).is_reached
+    == (figure == any_error)
 }
 
 fn is_at_the_start(point: [F64]) -> List<F64> { [F64(Int(point[0] == 0.0))] }
 
 test "it's the corrected estimates that have to differ, and not the plain averages" {
   model = Model { ..normal_from([0.0]), quantities: is_at_the_start }
-  precision = Precision.run(model, Settings { ..short(), samples: 1 }, 1, [1.0], 500, 1000)
+  precision = Precision.run(model, Settings { ..tiny_settings(), samples: 1 }, 1, [1.0], 500, 1000)
   expect precision.batch.pairs.all(pair => pair.uncorrected == [1.0]) and precision.is_reached
 }
 

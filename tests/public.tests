@@ -3,7 +3,7 @@
 import json
 import meet { Batch, Chains, Model, ModelError, Proposal, ProposalError, Settings }
 import random { Rng }
-import ./helpers { normal_from }
+import ./helpers { forgets_its_edge, normal_from, start_on_either_side }
 
 fn settings_with(take proposal: Proposal) -> Settings {
   Settings { proposal, lag: 10, warm_up: 10, samples: 20 }
@@ -43,29 +43,31 @@ test "a saved batch that makes no sense is refused" {
 
 const two_pairs = "\{{header},\"pairs\":[{met},{unmet}]}"
 
-fn saved_with(before: Str, after: Str) -> Batch {
+fn saved_batch_with(before: Str, after: Str) -> Batch {
   expect two_pairs.contains(before)
   json.decode<Batch>(two_pairs.replace(before, after))
 }
 
 test "a saved batch needs different seeds, and a pair for each" {
-  expect saved_with("[7]", "[7,-7]").seeds == [7, -7]
-  expect saved_with("[7]", each("[]", "[7,7]", "[7,8,9]")) fails json.Error { .. }
+  expect saved_batch_with("[7]", "[7,-7]").seeds == [7, -7]
+  expect saved_batch_with("[7]", each("[]", "[7,7]", "[7,8,9]")) fails json.Error { .. }
 }
 
 test "a saved pair can't have met before its follower moved" {
-  expect saved_with(`"lag":2`, `"lag":4`).meeting_times() == [5, none]
-  expect saved_with(`"lag":2`, each(`"lag":5`, `"lag":50`)) fails json.Error { .. }
+  expect saved_batch_with(`"lag":2`, `"lag":4`).meeting_times() == [5, none]
+  expect saved_batch_with(`"lag":2`, each(`"lag":5`, `"lag":50`)) fails json.Error { .. }
 }
 
 test "a saved pair's numbers have to be finite, whether or not it met" {
   list = each("[1.5]", "[0.5]", "[2]")
-  expect saved_with(list, "[1e308]") succeeds
-  expect saved_with(list, each(`["NaN"]`, `["Infinity"]`, `["-Infinity"]`)) fails json.Error { .. }
+  expect saved_batch_with(list, "[1e308]") succeeds
+  expect saved_batch_with(list, each(`["NaN"]`, `["Infinity"]`, `["-Infinity"]`)) fails json.Error {
+    ..,
+  }
 }
 
 test "a saved batch needs a proposal that could have run" {
-  expect saved_with(`"step_size":1`, `"covariance":[[2,1],[1,2]]`) succeeds
+  expect saved_batch_with(`"step_size":1`, `"covariance":[[2,1],[1,2]]`) succeeds
   proposal = each(
     `"step_size":0`,
     `"step_size":"NaN"`,
@@ -77,7 +79,7 @@ test "a saved batch needs a proposal that could have run" {
     `"covariance":[[1,0],[0.5,1]]`,
   )
 
-  expect saved_with(`"step_size":1`, proposal) fails json.Error { .. }
+  expect saved_batch_with(`"step_size":1`, proposal) fails json.Error { .. }
 }
 
 test "a merged batch reads back, even with one pair for each seed" (seed: i32) {
@@ -100,8 +102,6 @@ test "a batch's pair can be replayed step by step" {
     expect chains.meeting_time() == pair.meeting_time()
   }
 }
-
-fn forgets_its_edge(point: [F64]) -> F64 { point[0].ln() - point[0] }
 
 test "a mistake in the model or the proposal fails the whole run" {
   model = Model { ..normal_from([1.0]), log_density: forgets_its_edge }
@@ -133,12 +133,8 @@ test "a sampler that never moves in one coordinate isn't called unbiased or warm
   expect batch.warm_up_needed(0.01) fails :unmet_pairs(100)
 }
 
-fn far_to_either_side(edit rng: Rng) -> List<F64> {
-  [if rng.chance(0.5) { 1e10 } else { -1e10 }]
-}
-
 test "chains that are more steps apart than an F64 can count are unmet, and not the model's fault" {
-  model = Model { ..normal_from([0.0]), start: far_to_either_side }
+  model = Model { ..normal_from([0.0]), start: start_on_either_side(_, 1e10) }
   batch = Batch.run(model, settings_with(:step_size(1e-300)), 1, 20, step_limit: 100)
   expect batch.means() is :biased(_, 20)
 }

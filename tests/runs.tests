@@ -2,7 +2,7 @@
 
 import meet { Batch, MergeError, Model, ModelError, ProposalError, Settings, StepLimitTooLow }
 import random { Rng }
-import ./helpers { short_settings, spread_normal, unbiased_means }
+import ./helpers { positives, short_settings, spread_normal, start_on_either_side, unbiased_means }
 
 test "a step limit that's too low is reported before a bad proposal" {
   (model, settings) = (spread_normal(1), Settings { ..short_settings(), proposal: :step_size(0.0) })
@@ -27,10 +27,8 @@ test "a smaller run has just the first pairs of a larger one, wherever its round
 fn either_side_but_one(edit rng: Rng) -> List<F64> {
   var ahead = copy rng, bad = random.stream(1, 600)
   if ahead.next() == bad.next() { return [0.0, 0.0] }
-  [if rng.chance(0.5) { 1000.0 } else { -1000.0 }]
+  start_on_either_side(edit rng, 1000.0)
 }
-
-fn positives(point: [F64]) -> List<F64> { point.filter(x => x > 0.0) }
 
 test "pairs that differ in their number of quantities are only found if no pair is bad" {
   model = Model { ..spread_normal(1), start: either_side_but_one, quantities: positives }

@@ -4,14 +4,11 @@ import json
 import meet { Batch, Model, ModelError, OutOfBudget, Proposal, ProposalError, Tuning }
 import random { Rng }
 import ./helpers {
-  eight_schools, far_normal, is_right, mean_of, normal_from, spread_normal, unbiased_means,
-  uniform_start,
+  eight_schools, far_normal, forgets_its_edge, is_right, mean_of, normal_from, settled_normal,
+  spread_normal, unbiased_means, uniform_start,
 }
 
 const budget = 5_000_000
-
-fn normal_start(edit rng: Rng) -> List<F64> { [rng.normal()] }
-fn settled_normal() -> Model { Model { ..normal_from([0.0]), start: normal_start } }
 
 // The first time when the paper's bound is within the tolerance.
 fn plain_warm_up(tuning: Tuning, tolerance: F64) -> Int {
@@ -120,7 +117,7 @@ test "a tuning reads back from JSON exactly" (seed: Int) {
   expect json.decode<Tuning>(json.encode(tuning)) == tuning
 }
 
-fn saved_with(before: Str, after: Str) -> Tuning {
+fn saved_tuning_with(before: Str, after: Str) -> Tuning {
   saved =
     `{"settings":{"proposal":{"step_size":2},"lag":3,"warm_up":3,"samples":30},"step_limit":90,`
       + `"trial_lag":5,"meeting_times":[9`
@@ -132,7 +129,7 @@ fn saved_with(before: Str, after: Str) -> Tuning {
 }
 
 test "a saved tuning keeps its meaning, and one that breaks tuning's rules is refused" {
-  expect_settings_from_trial(saved_with("4000", "5000"), 0.01)
+  expect_settings_from_trial(saved_tuning_with("4000", "5000"), 0.01)
   (before, after) = each(
     (`"step_size":2`, `"step_size":0`),
     (`"trial_lag":5`, `"trial_lag":2`),
@@ -143,10 +140,10 @@ test "a saved tuning keeps its meaning, and one that breaks tuning's rules is re
     ("[9,", "["),
   )
 
-  expect saved_with(before, after) fails json.Error { .. }
+  expect saved_tuning_with(before, after) fails json.Error { .. }
 }
 
-fn run_with(model: Model, tuning: Tuning, seed: Int) -> Batch {
+fn tuned_batch(model: Model, tuning: Tuning, seed: Int) -> Batch {
   Batch.run(model, tuning.settings, seed, pairs: 1000, step_limit: tuning.step_limit)
 }
 
@@ -155,7 +152,7 @@ test "a normal target is tuned from starts that are far away" {
   tuning = Tuning.run(model, seed, budget)
   expect_settings_from_trial(tuning, 0.01)
   expect tuning.settings.lag == tuning.settings.warm_up <= 80
-  expect is_right(unbiased_means(run_with(model, tuning, seed))[0], 0.0)
+  expect is_right(unbiased_means(tuned_batch(model, tuning, seed))[0], 0.0)
 
   strict = Tuning.run(model, seed, budget, tolerance: 0.001)
   expect_settings_from_trial(strict, 0.001)
@@ -180,7 +177,7 @@ test "scales that differ by a factor of a million are learned" {
   seed = each(1..=5)
   tuning = Tuning.run(model, seed, budget)
   expect tuning.settings.warm_up <= 60
-  means = unbiased_means(run_with(model, tuning, seed))
+  means = unbiased_means(tuned_batch(model, tuning, seed))
   expect is_right(means[0], 0.000_001) and is_right(means[1], 1_000_000.0)
 }
 
@@ -203,12 +200,12 @@ test "a correlation of 0.999 is learned, and other machines' batches merge with 
   seed = each(1..=5)
   tuning = Tuning.run(model, seed, budget)
   expect tuning.settings.warm_up <= 250
-  var batch = run_with(model, tuning, seed)
+  var batch = tuned_batch(model, tuning, seed)
   expect is_right(unbiased_means(batch)[0], 0.999)
 
   received = json.decode<Tuning>(json.encode(tuning))
   expect received == tuning
-  for other in [11, 12] { batch.merge(run_with(model, received, other)) }
+  for other in [11, 12] { batch.merge(tuned_batch(model, received, other)) }
   expect batch.pairs.size == 3000
 }
 
@@ -220,7 +217,7 @@ test "the eight schools are tuned in ten dimensions" {
   seed = each(1..=5)
   tuning = Tuning.run(model, seed, budget)
   expect tuning.settings.warm_up <= 350
-  expect 4.3 < unbiased_means(run_with(model, tuning, seed))[0].mean < 4.5
+  expect 4.3 < unbiased_means(tuned_batch(model, tuning, seed))[0].mean < 4.5
 }
 
 fn failure_with(model: Model, seed: Int, calls: Int) -> OutOfBudget {
@@ -278,8 +275,6 @@ test "unstarted trial pairs count as unmet only if a started one is unmet too" {
 test "a budget that's more than enough changes nothing" (seed: Int) {
   expect Tuning.run(far_normal(), seed, Int.max_value()) == Tuning.run(far_normal(), seed, 100_000)
 }
-
-fn forgets_its_edge(point: [F64]) -> F64 { point[0].ln() - point[0] }
 
 test "a NaN fails tuning as it fails a run, whether or not it's learning" {
   model = Model { ..normal_from([1.0]), log_density: forgets_its_edge }

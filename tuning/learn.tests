@@ -1,5 +1,5 @@
 import ./budget { OutOfBudget }
-import ../tests/helpers { normal_from }
+import ../tests/helpers { flat, normal_from }
 
 fn learned(model: Model, seed: Int) -> List<List<F64>> {
   var budget = Budget(5_000_000)
@@ -24,8 +24,6 @@ test "each coordinate's scale is learned from one fixed start" (seed: Int) {
     expect 0.7 < rows[i][i].sqrt() / (size * 2.38 / 2.0.sqrt()) < 1.4
   }
 }
-
-fn flat(_point: [F64]) -> F64 { 0.0 }
 
 fn only_zero(point: [F64]) -> F64 {
   if point[0] == 0.0 { 0.0 } else { -F64.infinity() }

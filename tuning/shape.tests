@@ -31,11 +31,11 @@ test "shapes are close only if they're within a factor of two in every direction
   expect tight.times(factor)?.is_close_to(tight) == (0.5 < factor < 2.0)
 }
 
-type Dimensions = Int where 2 <= it <= 30
+type LearnedDimensions = Int where 2 <= it <= 30
 
 test "what's learned is a proposal that a run accepts, however few directions the points cover" (
   seed: Int,
-  dimensions: Dimensions,
+  dimensions: LearnedDimensions,
 ) {
   var rng = random.new(seed)
   units = List.filled_by(dimensions, _ => 10.0.pow(200.0 * rng.float() - 100.0))

@@ -1,7 +1,5 @@
 import ./budget { OutOfBudget }
-import ../tests/helpers { normal_from }
-
-type Few = Int where 1 <= it <= 12
+import ../tests/helpers { UpTo12, normal_from, positives }
 
 const steps: Proposal = :step_size(2.0)
 
@@ -19,9 +17,9 @@ fn plain_pairs(model: Model, lag: Count, pairs: Count, seed: Int) -> List<Chains
 
 test "a trial reports what its pairs do alone, however they're grouped and the budget is shared" (
   seed: Int,
-  lag: Few,
-  pairs: Few,
-  group_size: Few,
+  lag: UpTo12,
+  pairs: UpTo12,
+  group_size: UpTo12,
 ) {
   model = normal_from([4.0])
   plain = plain_pairs(model, lag, pairs, seed)
@@ -36,8 +34,8 @@ test "a trial reports what its pairs do alone, however they're grouped and the b
 
 test "there's no trial if the budget can't pay for every pair to meet" (
   seed: Int,
-  pairs: Few,
-  group_size: Few,
+  pairs: UpTo12,
+  group_size: UpTo12,
 ) {
   model = normal_from([4.0])
   calls = plain_pairs(model, 3, pairs, seed).sum(chains => Int(chains.density_calls))
@@ -48,7 +46,7 @@ test "there's no trial if the budget can't pay for every pair to meet" (
   }
 }
 
-test "the pairs that the budget never got to count as unmet" (seed: Int, met: Few) {
+test "the pairs that the budget never got to count as unmet" (seed: Int, met: UpTo12) {
   model = normal_from([4.0])
   calls = plain_pairs(model, 100, met, seed).sum(chains => Int(chains.density_calls))
 
@@ -93,7 +91,6 @@ test "the failure counts the pairs that are stuck on different hills" {
 }
 
 fn logs(point: [F64]) -> List<F64> { point.map(x => x.ln()) }
-fn positives(point: [F64]) -> List<F64> { point.filter(x => x > 0.0) }
 
 test "bad quantities fail a trial, at the start or in the target" {
   var budget = Budget(100_000)
