@@ -1,5 +1,7 @@
-import random { Rng }
-import ../tests/helpers { frozen_settings, more_when_far_out, normal_from, settled_normal }
+import ../tests/helpers {
+  frozen_settings, more_when_far_out, normal_from, normal_start, settled_normal, start_at,
+  with_start_for_pairs,
+}
 
 test "the larger a batch is, the narrower its margin" {
   model = settled_normal()
@@ -19,34 +21,19 @@ test "a quantity that never varies needs the fewest pairs, whatever its figure a
   expect choose_pairs(normal_from([3.0]), frozen_settings(), 1, [5e-324], Int.max_value(), 1) == 100
 }
 
-// The first pair of the pilot starts at 50.
-fn start_with_one_wild(edit rng: Rng, seed: Int) -> List<F64> {
-  var first = random.stream(pilot_seed(seed, 0), 0)
-  if rng.next() == first.next() { [50.0] } else { [rng.normal()] }
-}
-
 test "one wild pair in the first round doesn't set the size of the batch" {
   seed = each(1..=5)
-  model = Model { ..normal_from([0.0]), start: start_with_one_wild(_, seed) }
+  model = with_start_for_pairs(settled_normal(), pilot_seed(seed, 0), 0, 1, start_at(_, [50.0]))
 
   // It takes 2,500 pairs, and the first round alone would call for about 70,000. In a pilot of
   // 1,600 the wild pair makes the variance 2.6, which with the margin calls for about 10,000.
   expect 9000 < choose_pairs(model, frozen_settings(), seed, [0.02], 100_000, 1) < 11_000
 }
 
-// Pairs of the pilot's first round start near 0, and all others at 1000.
-fn start_by_round(edit rng: Rng) -> List<F64> {
-  draw = rng.next()
-  for index in 0..first_round {
-    var first = random.stream(pilot_seed(1, 0), index)
-    if draw == first.next() { return [rng.normal()] }
-  }
-
-  [1000.0]
-}
-
 test "every round has to have the same number of quantities" {
-  model = Model { ..normal_from([0.0]), start: start_by_round, quantities: more_when_far_out }
+  // Pairs of the pilot's first round start near 0, and all others at 1000.
+  far_out = Model { ..normal_from([1000.0]), quantities: more_when_far_out }
+  model = with_start_for_pairs(far_out, pilot_seed(1, 0), 0, first_round, normal_start)
   expect choose_pairs(model, frozen_settings(), 1, [1.0], 100_000, 1) == 100
   expect choose_pairs(
     model,

@@ -101,6 +101,33 @@ pub fn eight_schools() -> Model {
   }
 }
 
+// Gives `start` to the pairs in `from..to` of a run with this seed, and leaves the others alone.
+//
+// A start isn't told which pair it's for, so this knows a pair by its first random number, which it
+// looks at without using up. That finds the leader. It finds the follower too if `start` draws
+// nothing, as `start_at` doesn't.
+pub fn with_start_for_pairs(
+  take model: Model,
+  seed: Int,
+  from: Size,
+  to: Size,
+  take start: fn(edit Rng) -> List<F64>,
+) -> Model {
+  first_draws = Set.of(List.filled_by(to - from, i => next_draw(random.stream(seed, from + i))))
+  Model { ..model, start: start_by_draw(_, first_draws, start, model.start) }
+}
+
+fn start_by_draw(
+  edit rng: Rng,
+  draws: Set<u64>,
+  if_among: fn(edit Rng) -> List<F64>,
+  otherwise: fn(edit Rng) -> List<F64>,
+) -> List<F64> {
+  if draws.has(next_draw(copy rng)) { if_among(edit rng) } else { otherwise(edit rng) }
+}
+
+fn next_draw(take rng: Rng) -> u64 { rng.next() }
+
 pub fn short_settings() -> Settings {
   Settings { proposal: :step_size(2.0), lag: 20, warm_up: 5, samples: 20 }
 }

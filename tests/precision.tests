@@ -8,8 +8,8 @@ import meet {
 import random { Rng }
 import ./helpers {
   constant, eight_schools, far_normal, forgets_its_edge, frozen_settings, has_mean, is_right,
-  more_when_far_out, normal_from, settled_normal, short_settings, spread_normal, two_moments,
-  unbiased_means,
+  more_when_far_out, normal_from, settled_normal, short_settings, spread_normal, start_at,
+  two_moments, unbiased_means, with_start_for_pairs,
 }
 
 const any_error = F64.infinity()
@@ -128,25 +128,9 @@ test "whatever fails a run fails this one too" {
   expect Precision.run(broken, tiny_settings(), 1, [1.0], 500, 1000) fails ModelError.bad_density(_)
 }
 
-// The first random number of each start that a batch with this seed would draw.
-fn first_draws(seed: Int, pairs: Int) -> Set<u64> {
-  var draws = Set<u64>()
-  for index in 0..pairs {
-    var rng = random.stream(seed, index)
-    draws.extend([rng.next(), rng.next()])
-  }
-
-  draws
-}
-
-// A start that's one of those draws is at `point`, and any other is at 0.
-fn start_by_draw(edit rng: Rng, draws: Set<u64>, point: [F64]) -> List<F64> {
-  if draws.has(rng.next()) { point } else { [0.0] }
-}
-
 // The pilot can't tell these models apart, so long as it keeps off the batch's random numbers.
 fn with_batch_starting_at(point: [F64], seed: Int) -> Model {
-  Model { ..normal_from([0.0]), start: start_by_draw(_, first_draws(seed, 1000), point) }
+  with_start_for_pairs(normal_from([0.0]), seed, from: 0, to: 1000, start_at(_, point))
 }
 
 test "a batch's own pairs have no say in how many it has, even when it misses" {

@@ -2,7 +2,10 @@
 
 import meet { Batch, MergeError, Model, ModelError, ProposalError, Settings, StepLimitTooLow }
 import random { Rng }
-import ./helpers { positives, short_settings, spread_normal, start_on_either_side, unbiased_means }
+import ./helpers {
+  positives, short_settings, spread_normal, start_at, start_on_either_side, unbiased_means,
+  with_start_for_pairs,
+}
 
 test "a step limit that's too low is reported before a bad proposal" {
   (model, settings) = (spread_normal(1), Settings { ..short_settings(), proposal: :step_size(0.0) })
@@ -23,15 +26,14 @@ test "a smaller run has just the first pairs of a larger one, wherever its round
   }
 }
 
-// The leader of pair 600 has a start of the wrong size.
-fn either_side_but_one(edit rng: Rng) -> List<F64> {
-  var ahead = copy rng, bad = random.stream(1, 600)
-  if ahead.next() == bad.next() { return [0.0, 0.0] }
-  start_on_either_side(edit rng, 1000.0)
-}
-
 test "pairs that differ in their number of quantities are only found if no pair is bad" {
-  model = Model { ..spread_normal(1), start: either_side_but_one, quantities: positives }
+  uneven = Model {
+    ..spread_normal(1),
+    start: start_on_either_side(_, 1000.0),
+    quantities: positives,
+  }
+
+  model = with_start_for_pairs(uneven, seed: 1, from: 600, to: 601, start_at(_, [0.0, 0.0]))
   settings = Settings { ..short_settings(), warm_up: 1, samples: 1 }
   expect Batch.run(model, settings, 1, pairs: 600, step_limit: 20) fails ModelError(error)
     and "{error}" == "the model has more quantities at some points than at others"

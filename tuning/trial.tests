@@ -1,5 +1,5 @@
 import ./budget { OutOfBudget }
-import ../tests/helpers { UpTo12, normal_from, positives }
+import ../tests/helpers { UpTo12, normal_from, positives, start_at, with_start_for_pairs }
 
 const steps: Proposal = :step_size(2.0)
 
@@ -101,20 +101,11 @@ test "bad quantities fail a trial, at the start or in the target" {
   expect Trial.run(uneven, steps, 5, 50, 1, edit budget) fails ModelError.uneven_quantities
 }
 
-// A start that's one of those draws is on the right-hand hill, and any other is on the left.
-fn on_hill_by_pair(edit rng: random.Rng, first_draws: [u64]) -> List<F64> {
-  [if first_draws.has(rng.next()) { 100.0 } else { -100.0 }]
-}
-
 test "every group has to have the same number of quantities" {
-  var first = random.stream(1, walker_count), budget = Budget(100_000)
-  model = Model {
-    ..normal_from([0.0]),
-    log_density: two_far_hills,
-    start: on_hill_by_pair(_, [first.next(), first.next()]),
-    quantities: positives,
-  }
-
+  // The first pair starts on the right-hand hill, and any other on the left.
+  left = Model { ..normal_from([-100.0]), log_density: two_far_hills, quantities: positives }
+  model = with_start_for_pairs(left, 1, walker_count, walker_count + 1, start_at(_, [100.0]))
+  var budget = Budget(100_000)
   expect Trial.run(model, steps, 5, 1, 1, edit budget, group_size: 1) succeeds
   expect Trial.run(
     model,
