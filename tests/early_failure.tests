@@ -32,23 +32,15 @@ test "a rare NaN fails 40,000 pairs as it fails 1,000, and nearly as soon" {
   model = never_starting(coin(), seed: 1, from: 2000, to: 40_000)
   expect Batch.run(model, coin_settings(), 1, 500, 10_000) succeeds
   for pairs in [1000, 40_000] {
-    _ = Batch.run(model, coin_settings(), 1, pairs, 10_000) catch ModelError(error) {
-      expect "{error}" == "the log density is NaN or positive infinity at [-0.000856538987634322]"
-      continue
-    }
-
-    panic("the run should have failed")
+    expect Batch.run(model, coin_settings(), 1, pairs, 10_000) fails ModelError(error)
+      and "{error}" == "the log density is NaN or positive infinity at [-0.000856538987634322]"
   }
 }
 
 test "it fails a run to a precision as soon, when the pilot has missed it" {
   model = never_starting(coin(), seed: 3, from: 500, to: 7999)
-  _ = Precision.run(model, coin_settings(), 3, [1e-7], 7999, 10_000) catch ModelError(error) {
-    expect error == :bad_density([-0.002_004_868_773_056_967_3])
-    return
-  }
-
-  panic("the run should have failed")
+  expect Precision.run(model, coin_settings(), 3, [1e-7], 7999, 10_000) fails ModelError(error)
+    and error == :bad_density([-0.002_004_868_773_056_967_3])
 }
 
 // The start of a bad pair has the wrong size, and says which pair it is.
@@ -72,12 +64,8 @@ test "the first bad pair decides how a run fails, and how many pairs it starts" 
   needless = 2 * first + 256
   model = never_starting(bad, seed, from: needless, to: needless + 100)
   settings = Settings { proposal: :step_size(1.0), lag: 1, warm_up: 0, samples: 1 }
-  _ = Batch.run(model, settings, seed, each(first + 1, 5000, 1 << 40), 1) catch ModelError(error) {
-    expect error == :wrong_dimensions([F64(first), 0.0])
-    return
-  }
-
-  panic("the run should have failed")
+  expect Batch.run(model, settings, seed, each(first + 1, 5000, 1 << 40), 1) fails ModelError(error)
+    and error == :wrong_dimensions([F64(first), 0.0])
 }
 
 test "a tuning's trial doesn't go on through all of its pairs either" {

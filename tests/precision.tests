@@ -96,16 +96,10 @@ test "a standard error that equals its figure is within it, and one that's any l
 }
 
 test "figures of the wrong size fail, and say how many quantities the model has" {
-  _ = run_tuned(
-    far_normal(),
-    each(1..=5),
-    List.filled(each(0, 2), 0.01),
-  ) catch WrongNumberOfFigures(e) {
-    expect e.quantities == 1 and "{e}" == "the model has 1 quantity, and each needs one figure"
-    return
-  }
-
-  panic("the run should have failed")
+  figures = List.filled(each(0, 2), 0.01)
+  expect run_tuned(far_normal(), each(1..=5), figures) fails WrongNumberOfFigures(e)
+    and e.quantities == 1
+    and "{e}" == "the model has 1 quantity, and each needs one figure"
 }
 
 test "there's a figure for each quantity, and not for each dimension" {

@@ -220,16 +220,12 @@ test "the eight schools are tuned in ten dimensions" {
   expect 4.3 < unbiased_means(tuned_batch(model, tuning, seed))[0].mean < 4.5
 }
 
-fn failure_with(model: Model, seed: Int, calls: Int) -> OutOfBudget {
-  _ = Tuning.run(model, seed, calls) catch OutOfBudget(failure) { return failure }
-  panic("tuning should have run out of budget")
-}
-
 test "a tiny budget runs out while tuning is still learning" {
   calls = each(1, 100)
-  failure = failure_with(far_normal(), each(1..=5), calls)
-  expect failure.shortfall == :still_learning and failure.density_calls <= calls
-  expect "{failure}".ends_with("density calls, while it was still learning a proposal")
+  expect Tuning.run(far_normal(), each(1..=5), calls) fails OutOfBudget(failure)
+    and failure.shortfall == :still_learning
+    and failure.density_calls <= calls
+    and "{failure}".ends_with("density calls, while it was still learning a proposal")
 }
 
 test "every budget gives settings that follow the rules, or says what was missing" {
@@ -279,10 +275,7 @@ test "a budget that's more than enough changes nothing" (seed: Int) {
 test "a NaN fails tuning as it fails a run, whether or not it's learning" {
   model = Model { ..normal_from([1.0]), log_density: forgets_its_edge }
   proposal: Proposal? = each(none, Proposal.step_size(2.0))
-  _ = Tuning.run(model, each(1..=5), budget, proposal: proposal) catch ModelError(error) {
-    expect error is :bad_density([x]) and x < 0.0
-    return
-  }
-
-  panic("tuning should have failed")
+  expect Tuning.run(model, each(1..=5), budget, proposal: proposal) fails ModelError(error)
+    and error is :bad_density([x])
+    and x < 0.0
 }

@@ -50,22 +50,10 @@ test "the pairs that the budget never got to count as unmet" (seed: Int, met: Up
   model = normal_from([4.0])
   calls = plain_pairs(model, 100, met, seed).sum(chains => Int(chains.density_calls))
 
-  // This pays for starting all 20, but not for the next one's lag.
+  // The groups have one pair each. This pays for starting all 20, but not for the next one's lag.
   var budget = Budget(calls + 50)
-  _ = Trial.run(
-    model,
-    steps,
-    100,
-    20,
-    seed,
-    edit budget,
-    group_size: 1,
-  ) catch OutOfBudget(failure) {
-    expect failure == OutOfBudget { shortfall: :unmet_pairs(20 - met), density_calls: calls + 49 }
-    return
-  }
-
-  panic("the trial should have run out of budget")
+  expect Trial.run(model, steps, 100, 20, seed, edit budget, 1) fails OutOfBudget(failure)
+    and failure == OutOfBudget { shortfall: :unmet_pairs(20 - met), density_calls: calls + 49 }
 }
 
 fn on_either_hill(edit rng: random.Rng) -> List<F64> {
@@ -81,13 +69,10 @@ test "the failure counts the pairs that are stuck on different hills" {
     .count(chains => chains.leader_point()[0] * chains.follower_point()[0] < 0.0)
 
   var budget = Budget(10_000)
-  _ = Trial.run(model, steps, 1, 40, 1, edit budget) catch OutOfBudget(failure) {
-    expect failure.shortfall == :unmet_pairs(stuck) and 10 < stuck < 30
-    expect 10_000 - 2 * stuck < failure.density_calls <= 10_000
-    return
-  }
-
-  panic("the trial should have run out of budget")
+  expect 10 < stuck < 30
+  expect Trial.run(model, steps, 1, 40, 1, edit budget) fails OutOfBudget(failure)
+    and failure.shortfall == :unmet_pairs(stuck)
+    and 10_000 - 2 * stuck < failure.density_calls <= 10_000
 }
 
 fn logs(point: [F64]) -> List<F64> { point.map(x => x.ln()) }
