@@ -1,15 +1,8 @@
 #!/bin/sh
 # Checks that a built program is soon told of a rare NaN, however many pairs follow it, and that the
 # number of cores doesn't change which one.
-set -eu
+. test/caller.sh
 
-package=$(pwd)
-project=$(mktemp -d)
-trap 'rm -rf "$project"' EXIT
-
-cd "$project"
-mkdir src
-cp "$package/package.stet" .
 cat > src/main.stet <<'END'
 import local/meet { Batch, Model, Settings }
 import random { Rng }
@@ -25,7 +18,6 @@ fn main() {
   _ = Batch.run(model, settings, 1, pairs.to_int() else panic("not a number"), 10_000)
 }
 END
-stet add "$package" local/meet
 stet build src/main.stet -o run
 
 for pairs in 1000 40000 1000000000000; do

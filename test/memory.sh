@@ -1,14 +1,7 @@
 #!/bin/sh
 # Measures the peak memory of a built program that tunes with more pairs than it can pay for.
-set -eu
+. test/caller.sh
 
-package=$(pwd)
-project=$(mktemp -d)
-trap 'rm -rf "$project"' EXIT
-
-cd "$project"
-mkdir src
-cp "$package/package.stet" .
 cat > src/main.stet <<'END'
 import local/meet { Model, OutOfBudget, Tuning }
 import math
@@ -43,7 +36,6 @@ fn main() {
   Console.print("{peak / 1_000_000} {ending}")
 }
 END
-stet add "$package" local/meet
 stet build src/main.stet -o tune
 
 # Takes the dimensions, a budget, a tolerance and a part of how tuning should end.

@@ -1,15 +1,8 @@
 #!/bin/sh
 # Counts the starts that a built program draws from outside, where no pilot can hide any, and checks
 # that the number of cores changes nothing.
-set -eu
+. test/caller.sh
 
-package=$(pwd)
-project=$(mktemp -d)
-trap 'rm -rf "$project"' EXIT
-
-cd "$project"
-mkdir src
-cp "$package/package.stet" .
 cat > src/main.stet <<'END'
 import json
 import local/meet { Model, Precision, Tuning }
@@ -41,7 +34,6 @@ fn main() {
   Console.print(json.encode(precision.batch))
 }
 END
-stet add "$package" local/meet
 stet build src/main.stet -o run
 
 # Takes a seed, a figure, a cap, whether it should be reached and the most pairs to run in all.

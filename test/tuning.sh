@@ -1,15 +1,8 @@
 #!/bin/sh
 # Counts a built program's density calls from outside, where tuning's own count can't hide any, and
 # checks that the number of cores changes nothing.
-set -eu
+. test/caller.sh
 
-package=$(pwd)
-project=$(mktemp -d)
-trap 'rm -rf "$project"' EXIT
-
-cd "$project"
-mkdir src
-cp "$package/package.stet" .
 cat > src/main.stet <<'END'
 import json
 import local/meet { Model, ModelError, OutOfBudget, Tuning }
@@ -41,7 +34,6 @@ fn main() {
   Console.print("{tuning.density_calls} {json.encode(tuning)}")
 }
 END
-stet add "$package" local/meet
 stet build src/main.stet -o tune
 
 # Takes a budget, an edge and a part of how tuning should end.

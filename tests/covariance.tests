@@ -1,6 +1,5 @@
 // Which covariances a proposal may have, as the package's users see it.
 
-import json
 import meet { Batch, Chains, Precision, Proposal, ProposalError, Settings, Tuning }
 import random
 import ./helpers { normal_from, sample_covariance, short_settings, spread_normal }
@@ -36,18 +35,6 @@ test "a tuning and a run to a precision refuse them too" {
     500,
     1_000_000,
   ) fails ProposalError.not_positive_definite
-}
-
-test "a saved batch or tuning that has them doesn't read" {
-  (model, proposal) = (normal_from([3.0, -3.0]), Proposal.covariance([[2.0, 1.0], [1.0, 2.0]]))
-  batch = json.encode(Batch.run(model, long_settings(proposal), 1, 5, 1000))
-  tuning = json.encode(Tuning.run(model, 1, 1_000_000, proposal: proposal))
-  expect json.decode<Batch>(batch) succeeds
-  expect json.decode<Tuning>(tuning) succeeds
-
-  (sound, singular) = ("[[2,1],[1,2]]", "[[2,2],[2,2]]")
-  expect json.decode<Batch>(batch.replace(sound, singular)) fails json.Error { .. }
-  expect json.decode<Tuning>(tuning.replace(sound, singular)) fails json.Error { .. }
 }
 
 // How many of 1,000 sample covariances are accepted.

@@ -6,6 +6,7 @@ import ../estimates/batch { Batch }
 import ../estimates/estimate { Estimate }
 import ../estimates/plan { Settings }
 import ../sampler/model { Model }
+import ../sampler/proposal { Proposal }
 
 // For a generated lag, or a number of pairs or samples.
 pub type UpTo12 = Int where 1 <= it <= 12
@@ -127,6 +128,10 @@ fn start_by_draw(
 }
 
 fn next_draw(take rng: Rng) -> u64 { rng.next() }
+
+pub fn settings_with(take proposal: Proposal) -> Settings {
+  Settings { proposal, lag: 10, warm_up: 10, samples: 20 }
+}
 
 pub fn short_settings() -> Settings {
   Settings { proposal: :step_size(2.0), lag: 20, warm_up: 5, samples: 20 }

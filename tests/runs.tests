@@ -1,10 +1,34 @@
 // Runs and merges, as the package's users see them.
 
-import meet { Batch, MergeError, Model, ModelError, ProposalError, Settings, StepLimitTooLow }
-import random { Rng }
+import meet {
+  Batch, Chains, MergeError, Model, ModelError, ProposalError, Settings, StepLimitTooLow,
+}
+import random
 import ./helpers {
-  positives, short_settings, spread_normal, start_at, start_on_either_side, unbiased_means,
-  with_start_for_pairs,
+  forgets_its_edge, normal_from, positives, settings_with, short_settings, spread_normal, start_at,
+  start_on_either_side, unbiased_means, with_start_for_pairs,
+}
+
+test "a batch's pair can be replayed step by step" {
+  (model, settings) = (normal_from([4.0]), settings_with(:step_size(1.0)))
+  batch = Batch.run(model, settings, seed: 7, pairs: 5, step_limit: 1000)
+  for index, pair in batch.pairs {
+    var chains = Chains(model, settings.proposal, settings.lag, random.stream(7, index))
+    for _ in 0..1000 { chains.step() }
+    expect chains.meeting_time() == pair.meeting_time()
+  }
+}
+
+test "a mistake in the model or the proposal fails the whole run" {
+  model = Model { ..normal_from([1.0]), log_density: forgets_its_edge }
+  expect Batch.run(model, settings_with(:step_size(3.0)), 1, 5, 100) fails ModelError.bad_density(_)
+  expect Batch.run(
+    model,
+    settings_with(:step_size(0.0)),
+    1,
+    5,
+    100,
+  ) fails ProposalError.bad_step_size
 }
 
 test "a step limit that's too low is reported before a bad proposal" {

@@ -23,7 +23,7 @@ fn plain_warm_up(tuning: Tuning, tolerance: F64) -> Int {
   steps
 }
 
-fn expect_settings_from_trial(tuning: Tuning, tolerance: F64) {
+pub fn expect_settings_from_trial(tuning: Tuning, tolerance: F64) {
   settings = tuning.settings
   expect settings.warm_up == plain_warm_up(tuning, tolerance) <= tuning.trial_lag
   expect settings.lag == max(settings.warm_up, 1) and settings.samples == 10 * settings.lag
@@ -103,44 +103,6 @@ test "a tolerance that needs more pairs than the budget pays for runs no trial" 
     each(1e-7, 1e-12, 1e-300),
     :step_size(2.0),
   ) fails OutOfBudget { shortfall: :no_long_enough_lag, density_calls: 0 }
-}
-
-test "a tuning reads back from JSON exactly" (seed: Int) {
-  proposal = each(
-    Proposal.step_size(4.0 / 3.0),
-    :step_sizes([0.7, 2.0]),
-    :covariance([[2.0, 0.1], [0.100_000_1, 1.0]]),
-  )
-
-  tuning = Tuning.run(normal_from([1.0, 0.0]), seed, budget, proposal: proposal)
-  expect tuning.settings.proposal == proposal
-  expect json.decode<Tuning>(json.encode(tuning)) == tuning
-}
-
-fn saved_tuning_with(before: Str, after: Str) -> Tuning {
-  saved =
-    `{"settings":{"proposal":{"step_size":2},"lag":3,"warm_up":3,"samples":30},"step_limit":90,`
-      + `"trial_lag":5,"meeting_times":[9`
-      + ",8".repeat(199)
-      + `],"share_accepted":0.5,"density_calls":4000}`
-
-  expect saved.contains(before)
-  json.decode<Tuning>(saved.replace(before, after))
-}
-
-test "a saved tuning keeps its meaning, and one that breaks tuning's rules is refused" {
-  expect_settings_from_trial(saved_tuning_with("4000", "5000"), 0.01)
-  (before, after) = each(
-    (`"step_size":2`, `"step_size":0`),
-    (`"trial_lag":5`, `"trial_lag":2`),
-    (`"trial_lag":5`, `"trial_lag":8`),
-    (`"warm_up":3`, `"warm_up":2`),
-    (`"samples":30`, `"samples":29`),
-    (`"step_limit":90`, `"step_limit":89`),
-    ("[9,", "["),
-  )
-
-  expect saved_tuning_with(before, after) fails json.Error { .. }
 }
 
 fn tuned_batch(model: Model, tuning: Tuning, seed: Int) -> Batch {

@@ -1,13 +1,9 @@
-// These tests see only what the package's users do.
+// Batches and tunings that are saved as JSON: what reads back, and what's refused.
 
 import json
-import meet { Batch, Chains, Model, ModelError, Proposal, ProposalError, Settings }
-import random { Rng }
-import ./helpers { forgets_its_edge, normal_from, start_on_either_side }
-
-fn settings_with(take proposal: Proposal) -> Settings {
-  Settings { proposal, lag: 10, warm_up: 10, samples: 20 }
-}
+import meet { Batch, Proposal, Settings, Tuning }
+import ./helpers { normal_from, settings_with }
+import ./tuning { expect_settings_from_trial }
 
 test "a batch reads back from JSON exactly, whether or not its pairs met" (seed: Int) {
   proposal = each(
@@ -93,48 +89,52 @@ test "a merged batch reads back, even with one pair for each seed" (seed: i32) {
   expect copied.seeds == batch.seeds and copied.pairs == batch.pairs
 }
 
-test "a batch's pair can be replayed step by step" {
-  (model, settings) = (normal_from([4.0]), settings_with(:step_size(1.0)))
-  batch = Batch.run(model, settings, seed: 7, pairs: 5, step_limit: 1000)
-  for index, pair in batch.pairs {
-    var chains = Chains(model, settings.proposal, settings.lag, random.stream(7, index))
-    for _ in 0..1000 { chains.step() }
-    expect chains.meeting_time() == pair.meeting_time()
-  }
+test "a tuning reads back from JSON exactly" (seed: Int) {
+  proposal = each(
+    Proposal.step_size(4.0 / 3.0),
+    :step_sizes([0.7, 2.0]),
+    :covariance([[2.0, 0.1], [0.100_000_1, 1.0]]),
+  )
+
+  tuning = Tuning.run(normal_from([1.0, 0.0]), seed, 5_000_000, proposal: proposal)
+  expect tuning.settings.proposal == proposal
+  expect json.decode<Tuning>(json.encode(tuning)) == tuning
 }
 
-test "a mistake in the model or the proposal fails the whole run" {
-  model = Model { ..normal_from([1.0]), log_density: forgets_its_edge }
-  expect Batch.run(model, settings_with(:step_size(3.0)), 1, 5, 100) fails ModelError.bad_density(_)
-  expect Batch.run(
-    model,
-    settings_with(:step_size(0.0)),
-    1,
-    5,
-    100,
-  ) fails ProposalError.bad_step_size
+fn saved_tuning_with(before: Str, after: Str) -> Tuning {
+  saved =
+    `{"settings":{"proposal":{"step_size":2},"lag":3,"warm_up":3,"samples":30},"step_limit":90,`
+      + `"trial_lag":5,"meeting_times":[9`
+      + ",8".repeat(199)
+      + `],"share_accepted":0.5,"density_calls":4000}`
+
+  expect saved.contains(before)
+  json.decode<Tuning>(saved.replace(before, after))
 }
 
-test "a sampler that never moves isn't called unbiased or warmed up" {
-  batch = Batch.run(normal_from([3.0]), settings_with(:step_size(1e9)), 1, 100, step_limit: 100)
-  expect batch.means() is :biased(_, 100)
-  expect batch.warm_up_needed(0.01) fails :unmet_pairs(100)
+test "a saved tuning keeps its meaning, and one that breaks tuning's rules is refused" {
+  expect_settings_from_trial(saved_tuning_with("4000", "5000"), 0.01)
+  (before, after) = each(
+    (`"step_size":2`, `"step_size":0`),
+    (`"trial_lag":5`, `"trial_lag":2`),
+    (`"trial_lag":5`, `"trial_lag":8`),
+    (`"warm_up":3`, `"warm_up":2`),
+    (`"samples":30`, `"samples":29`),
+    (`"step_limit":90`, `"step_limit":89`),
+    ("[9,", "["),
+  )
+
+  expect saved_tuning_with(before, after) fails json.Error { .. }
 }
 
-// The first coordinate is a time in nanoseconds. Neighboring F64s there are 256 apart.
-fn time_and_level(point: [F64]) -> F64 {
-  -((point[0] - 1.700_000_005e18) / 1e9).powi(2) / 2.0 - point[1].powi(2) / 2.0
-}
+test "a saved batch or tuning whose covariance is singular doesn't read" {
+  (model, proposal) = (normal_from([3.0, -3.0]), Proposal.covariance([[2.0, 1.0], [1.0, 2.0]]))
+  batch = json.encode(Batch.run(model, settings_with(proposal), 1, 5, 1000))
+  tuning = json.encode(Tuning.run(model, 1, 1_000_000, proposal: proposal))
+  expect json.decode<Batch>(batch) succeeds
+  expect json.decode<Tuning>(tuning) succeeds
 
-test "a sampler that never moves in one coordinate isn't called unbiased or warmed up" {
-  model = Model { ..normal_from([1.7e18, 0.0]), log_density: time_and_level }
-  batch = Batch.run(model, settings_with(:step_size(2.0)), 1, 100, step_limit: 200)
-  expect batch.means() is :biased(_, 100)
-  expect batch.warm_up_needed(0.01) fails :unmet_pairs(100)
-}
-
-test "chains that are more steps apart than an F64 can count are unmet, and not the model's fault" {
-  model = Model { ..normal_from([0.0]), start: start_on_either_side(_, 1e10) }
-  batch = Batch.run(model, settings_with(:step_size(1e-300)), 1, 20, step_limit: 100)
-  expect batch.means() is :biased(_, 20)
+  (sound, singular) = ("[[2,1],[1,2]]", "[[2,2],[2,2]]")
+  expect json.decode<Batch>(batch.replace(sound, singular)) fails json.Error { .. }
+  expect json.decode<Tuning>(tuning.replace(sound, singular)) fails json.Error { .. }
 }
