@@ -118,7 +118,7 @@ pub fn Batch.merge(edit self, other: Batch) fails MergeError {
   claim succeeds
     == (old @model_name == other.model_name
       and old @settings == other.settings
-      and (old self).quantity_count() == other.quantity_count()
+      and quantity_count(old self) == quantity_count(other)
       and every seed in other.seeds { not (old @seeds).has(seed) }
       and every first in old @seeds {
         every second in other.seeds {
@@ -132,7 +132,7 @@ pub fn Batch.merge(edit self, other: Batch) fails MergeError {
     identical(self, old self)
   }
 
-  if @model_name != other.model_name or @quantity_count() != other.quantity_count() {
+  if @model_name != other.model_name or quantity_count(self) != quantity_count(other) {
     fail :different_models
   }
 
@@ -164,7 +164,7 @@ pub fn Batch.means(self) -> Means {
 
   // Each mean is of one value from every pair, whether or not it met.
   claim match result {
-    :unbiased(means) | :biased(means, _) => means.size == @quantity_count()
+    :unbiased(means) | :biased(means, _) => means.size == quantity_count(self)
       and every column, mean in means {
         identical(mean, estimate_mean(@pairs.map(pair => estimate_of(pair)[column])))
       }
@@ -224,7 +224,8 @@ fn Batch.complete_meeting_times(self) -> List<Count> fails WarmUpError {
   @pairs.filter_map(pair => pair.meeting_time())
 }
 
-fn Batch.quantity_count(self) -> Size { @pairs[0].uncorrected.size }
+// Every pair of a batch has this many. It isn't a method, since the package's users would see one.
+pub fn quantity_count(batch: Batch) -> Size { batch.pairs[0].uncorrected.size }
 
 fn column_means(rows: [List<F64>]) -> List<Estimate> {
   List.filled_by(rows[0].size, column => estimate_mean(rows.map(row => row[column])))

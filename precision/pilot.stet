@@ -4,7 +4,7 @@
 // happens to lack a quantity's rare large values has both a small standard error and a low mean, so
 // it would stop sooner. Choosing from a separate sample is Stein's (1945) two-stage procedure.
 
-import ../estimates/batch { Batch }
+import ../estimates/batch { Batch, quantity_count }
 import ../estimates/estimate { Estimate }
 import ../estimates/plan { Settings }
 import ../estimates/seeds { pilot_seed, share_pairs }
@@ -41,7 +41,7 @@ pub fn choose_pairs(
   }
 
   var pilot = Batch.run(model, settings, pilot_seed(seed, 0), first_round, step_limit)
-  quantities = estimates_of(pilot).size
+  quantities = quantity_count(pilot)
   if figures.size != quantities { fail WrongNumberOfFigures { quantities } }
 
   while is_worth_doubling(pilot, figures, cap) {

@@ -1,7 +1,7 @@
 // Runs as many pairs as a precision needs.
 
 import ./pilot { WrongNumberOfFigures, choose_pairs, pairs_run }
-import ../estimates/batch { Batch }
+import ../estimates/batch { Batch, quantity_count }
 import ../estimates/pair { estimate_of }
 import ../estimates/plan { Settings, StepLimitTooLow }
 import ../sampler/model { Count, Model, ModelError, draw_start }
@@ -37,20 +37,11 @@ pub fn Precision.run(
   claim never uses draw_start except [Batch.run]
 
   // The precision is said to be reached just if the batch shows it.
-  claim if succeeds {
-    result.is_reached
-      == ((every pair in result.batch.pairs { pair.outcome is :met(_, _) })
-        and result.batch.means() is :unbiased(means)
-        and means.size == figures.size
-        and every i, figure in figures {
-          means[i].standard_error <= figure
-            and (figure == F64.infinity() or any pair in result.batch.pairs {
-              estimate_of(pair)[i] != estimate_of(result.batch.pairs[0])[i]
-            })
-        })
-  }
+  claim if succeeds { result.is_reached == shows_precision(result.batch, figures) }
 
-  // No finite figure is vouched for by pairs that all gave the same number, whatever that was.
+  // No finite figure is vouched for by pairs that all gave the same number, whatever that was. This
+  // follows from the claim above, but doesn't go by `pairs_differ` or compare with the first pair.
+  // So it still catches a slip that's made in both that function and `varies`.
   claim if succeeds and result.is_reached {
     every i, figure in figures {
       every value: F64 {
@@ -80,13 +71,28 @@ pub fn Precision.run(
   batch = Batch.run(model, settings, seed, pairs, step_limit)
 
   // The pilot's pairs had a quantity for each figure.
-  if batch.pairs[0].uncorrected.size != figures.size { fail ModelError.uneven_quantities }
+  if quantity_count(batch) != figures.size { fail ModelError.uneven_quantities }
 
   is_reached = batch.means() is :unbiased(means) and every i, figure in figures {
     means[i].standard_error <= figure and (figure == F64.infinity() or varies(batch, i))
   }
 
   Precision { batch, is_reached }
+}
+
+spec fn shows_precision(batch: Batch, figures: [F64]) -> Bool {
+  (every pair in batch.pairs { pair.outcome is :met(_, _) })
+    and batch.means() is :unbiased(means)
+    and means.size == figures.size
+    and every i, figure in figures {
+      means[i].standard_error <= figure and (figure == F64.infinity() or pairs_differ(batch, i))
+    }
+}
+
+spec fn pairs_differ(batch: Batch, quantity: Int) -> Bool {
+  any pair in batch.pairs {
+    estimate_of(pair)[quantity] != estimate_of(batch.pairs[0])[quantity]
+  }
 }
 
 // Pairs that all agree can't tell a constant from an event that none of them saw. This compares
