@@ -54,7 +54,9 @@ MergeError is Shown {
   }
 }
 
-const first_round = 256
+// Enough to keep the cores busy, and few enough that an early failure is soon reported. Unlike the
+// sizes of a pilot or a trial, this changes no answer.
+const first_round_pairs = 256
 
 // Runs the pairs on all cores. No leader takes more than `step_limit` steps. If the model gives a
 // bad answer, the run soon fails with that of the earliest pair that gets one.
@@ -103,7 +105,7 @@ pub fn Batch.run(
     }
 
     first = finished.size
-    size = min(max(first, first_round), pairs - first)
+    size = min(max(first, first_round_pairs), pairs - first)
     finished.append(parallel.filled_by(size, index => {
       run_pair(model, plan, random.stream(seed, first + index))
     }))

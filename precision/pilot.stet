@@ -10,8 +10,11 @@ import ../estimates/plan { Settings }
 import ../estimates/seeds { pilot_seed, share_pairs }
 import ../sampler/model { Count, Model, ModelError }
 
-const fewest_pairs = 100
-const first_round = 200
+// The verdict goes by the batch's own standard errors, which are too rough with only a few pairs.
+const fewest_batch_pairs = 100
+
+// Enough for a first idea of how the pairs vary. The least cap, 500, leaves the batch 300.
+const first_pilot_pairs = 200
 
 pub data WrongNumberOfFigures { quantities: Size }
 
@@ -30,7 +33,7 @@ pub fn choose_pairs(
   cap: Int,
   step_limit: Count,
 ) -> Int {
-  require cap >= first_round + fewest_pairs
+  require cap >= first_pilot_pairs + fewest_batch_pairs
 
   claim before Batch.run(pairs: pairs) { Batch.run never failed _ and pairs_run() + pairs <= cap }
   claim if succeeds { result >= 100 and pairs_run() + result <= cap }
@@ -40,12 +43,12 @@ pub fn choose_pairs(
     every batch_pairs: Count { not share_pairs(seed, batch_pairs, used, pairs) }
   }
 
-  var pilot = Batch.run(model, settings, pilot_seed(seed, 0), first_round, step_limit)
+  var pilot = Batch.run(model, settings, pilot_seed(seed, 0), first_pilot_pairs, step_limit)
   quantities = quantity_count(pilot)
   if figures.size != quantities { fail WrongNumberOfFigures { quantities } }
 
   while is_worth_doubling(pilot, figures, cap) {
-    invariant pairs_run() == pilot.pairs.size <= cap - fewest_pairs
+    invariant pairs_run() == pilot.pairs.size <= cap - fewest_batch_pairs
 
     round_seed = pilot_seed(seed, pilot.seeds.size)
     more = Batch.run(model, settings, round_seed, pilot.pairs.size, step_limit)
@@ -55,7 +58,7 @@ pub fn choose_pairs(
     }
   }
 
-  pairs_wanted(pilot, figures).ceil().to_int_clamped(fewest_pairs, cap - pilot.pairs.size)
+  pairs_wanted(pilot, figures).ceil().to_int_clamped(fewest_batch_pairs, cap - pilot.pairs.size)
 }
 
 // How many pairs there are in all the batches that have been run so far.

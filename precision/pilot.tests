@@ -33,7 +33,7 @@ test "one wild pair in the first round doesn't set the size of the batch" {
 test "every round has to have the same number of quantities" {
   // Pairs of the pilot's first round start near 0, and all others at 1000.
   far_out = Model { ..normal_from([1000.0]), quantities: more_when_far_out }
-  model = with_start_for_pairs(far_out, pilot_seed(1, 0), 0, first_round, normal_start)
+  model = with_start_for_pairs(far_out, pilot_seed(1, 0), 0, first_pilot_pairs, normal_start)
   expect choose_pairs(model, frozen_settings(), 1, [1.0], 100_000, 1) == 100
   expect choose_pairs(
     model,

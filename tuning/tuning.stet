@@ -10,7 +10,9 @@ import ../estimates/warm_up { bound, steps_needed }
 import ../sampler/model { Count, Model, ModelError }
 import ../sampler/proposal { Proposal, ProposalError, Scale, is_usable }
 
-const fewest_pairs = 200
+// A warm-up rests on a trial's slowest few pairs, so even a loose tolerance gets this many. It's
+// twice what the default tolerance of 0.01 needs.
+const fewest_trial_pairs = 200
 
 // Settings and a step limit for `Batch.run`, and the trial that they came from.
 pub type Tuning {
@@ -26,7 +28,7 @@ pub type Tuning {
   claim @settings.lag == max(@settings.warm_up, 1) and @settings.samples == 10 * @settings.lag,
     "must have the lag and the samples that go with its warm-up"
   claim @step_limit >= @settings.fewest_steps(), "must have room for its samples"
-  claim @meeting_times.size >= fewest_pairs, "can't have so few meeting times"
+  claim @meeting_times.size >= fewest_trial_pairs, "can't have so few meeting times"
   claim every time in @meeting_times { @trial_lag < time and 10 * time <= @step_limit },
     "must have meeting times after the trial's lag, and within a tenth of the step limit"
 
@@ -115,7 +117,7 @@ fn try_longer_lags(
 
 // This is none if there would be more pairs than a list can hold.
 fn pairs_needed(tolerance: F64) -> Count? {
-  var pairs = try Count.of(max(try (1.0 / tolerance).to_int(), fewest_pairs))
+  var pairs = try Count.of(max(try (1.0 / tolerance).to_int(), fewest_trial_pairs))
 
   // The test is the one in `steps_needed`, so the two can't round differently.
   while tolerance < 1.0 / F64(pairs) { pairs = try Count.of(pairs + 1) }
@@ -124,7 +126,7 @@ fn pairs_needed(tolerance: F64) -> Count? {
 
 fn from_trial(take trial: Trial, proposal: Proposal, warm_up: Size, density_calls: Int) -> Tuning {
   proved require is_usable(proposal) and warm_up <= trial.lag
-  proved require trial.meeting_times.size >= fewest_pairs
+  proved require trial.meeting_times.size >= fewest_trial_pairs
 
   lag = max(warm_up, 1)
   settings = Settings { proposal, lag, warm_up, samples: 10 * lag }
