@@ -44,7 +44,7 @@ pub fn steps_needed(meeting_times: [Count], lag: Count, tolerance: F64) -> Size 
   if tolerance < 1.0 / F64(meeting_times.size) { fail :too_few_pairs }
 
   // The bound never rises, and is 0 by the last meeting, so a binary search finds the answer.
-  var low: Size = 0, high: Size = meeting_times.max() else panic("a batch has at least one pair")
+  var low: Size = 0, high: Size = meeting_times.max() else panic("there are no meeting times")
   while low < high {
     invariant low <= high
     invariant low == 0 or not (bound(meeting_times, lag, low - 1).mean <= tolerance)
